@@ -1,0 +1,3 @@
+# refile
+
+A Stet package that re-files open chargebacks from a retired reason-code book into its successor.
