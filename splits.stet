@@ -1,0 +1,145 @@
+// Chooses the successor of a split code from what's known about a transaction.
+
+// A yes-or-no statement about a transaction, such as that "card_present" is false. A fact that
+// isn't stated is unknown, and is never taken to be false.
+pub data Fact { name: Text, value: Bool }
+
+// One way that a split can go. It fits a transaction if all of its conditions are known facts.
+pub data Branch { conditions: List<Fact>, successor: Text }
+
+// Why the facts don't settle a split.
+pub type Doubt =
+  | contradictory_facts(List<Text>)  // These facts were reported as both true and false.
+  | missing_facts(List<Text>)  // These facts weren't reported, and an open branch asks for them.
+  | conflicting_successors(Text, Text)  // The facts fit branches to both of these codes.
+  | no_successor_fits  // The facts rule out every branch.
+
+pub type Choice = chosen(Text) | in_doubt(Doubt)
+
+// Chooses a successor only if one of its branches fits, and the facts rule out every branch that
+// leads elsewhere. So the order of the branches never decides.
+pub fn choose(branches: [Branch], facts: [Fact]) -> Choice {
+  claim match result {
+    :chosen(successor) => settles(facts, branches, successor)
+    :in_doubt(doubt) => is_true_of(doubt, facts, branches)
+  }
+
+  contradicted = contradicted_names(facts)
+  if not contradicted.is_empty() { return :in_doubt(:contradictory_facts(contradicted)) }
+
+  fitting = branches.first_where(branch => branch.fits(facts)) else {
+    if branches.all(branch => branch.is_ruled_out(facts)) { return :in_doubt(:no_successor_fits) }
+    return :in_doubt(:missing_facts(missing_names(branches, facts)))
+  }
+
+  successor = fitting.successor
+  if branches.first_where(other => other.successor != successor and other.fits(facts))
+      is some(rival) {
+    return :in_doubt(:conflicting_successors(successor, rival.successor))
+  }
+
+  if branches.any(other => other.successor != successor and not other.is_ruled_out(facts)) {
+    return :in_doubt(:missing_facts(missing_names(branches, facts)))
+  }
+
+  :chosen(successor)
+}
+
+fn Branch.fits(self, facts: [Fact]) -> Bool { @conditions.all(condition => facts.has(condition)) }
+
+fn Branch.is_ruled_out(self, facts: [Fact]) -> Bool {
+  @conditions.any(condition => facts.any(fact => fact.denies(condition)))
+}
+
+fn Fact.denies(self, other: Fact) -> Bool { @value != other.value and @name == other.name }
+
+// Returns each name that's stated to be both true and false, once.
+pub fn contradicted_names(facts: [Fact]) -> List<Text> {
+  claim result.is_empty() == is_consistent(facts)
+  claim every name in result { states(facts, name, true) and states(facts, name, false) }
+
+  var names = List<Text>()
+  for fact in facts {
+    if facts.any(other => other.denies(fact)) { names.push_unique(fact.name) }
+  }
+
+  names
+}
+
+// Returns the facts that are needed to confirm or rule out the branches that are still open.
+fn missing_names(branches: [Branch], facts: [Fact]) -> List<Text> {
+  claim every name in result { is_missing(name, facts, branches) }
+  claim if result.is_empty() {
+    every branch in branches { confirms(facts, branch) or rules_out(facts, branch) }
+  }
+
+  var names = List<Text>()
+  for branch in branches {
+    if branch.is_ruled_out(facts) { continue }
+    for condition in branch.conditions {
+      if not facts.has(condition) { names.push_unique(condition.name) }
+    }
+  }
+
+  names
+}
+
+// The claims are written in these terms, which share no code with the functions that they judge.
+
+pub spec fn states(facts: [Fact], name: Str, value: Bool) -> Bool {
+  any fact in facts { fact.name == name and fact.value == value }
+}
+
+pub spec fn is_consistent(facts: [Fact]) -> Bool {
+  every fact in facts { not states(facts, fact.name, not fact.value) }
+}
+
+pub spec fn confirms(facts: [Fact], branch: Branch) -> Bool {
+  every condition in branch.conditions { states(facts, condition.name, condition.value) }
+}
+
+pub spec fn rules_out(facts: [Fact], branch: Branch) -> Bool {
+  any condition in branch.conditions { states(facts, condition.name, not condition.value) }
+}
+
+pub spec fn points_to(facts: [Fact], branches: [Branch], successor: Str) -> Bool {
+  any branch in branches { branch.successor == successor and confirms(facts, branch) }
+}
+
+pub spec fn settles(facts: [Fact], branches: [Branch], successor: Str) -> Bool {
+  is_consistent(facts)
+    and points_to(facts, branches, successor)
+    and every branch in branches { branch.successor == successor or rules_out(facts, branch) }
+}
+
+pub spec fn is_missing(name: Str, facts: [Fact], branches: [Branch]) -> Bool {
+  not states(facts, name, true) and not states(facts, name, false) and any branch in branches {
+    not rules_out(facts, branch) and any condition in branch.conditions { condition.name == name }
+  }
+}
+
+pub spec fn is_true_of(doubt: Doubt, facts: [Fact], branches: [Branch]) -> Bool {
+  match doubt {
+    :contradictory_facts(names) => names.size > 0
+      and every name in names { states(facts, name, true) and states(facts, name, false) }
+    :missing_facts(names) => names.size > 0
+      and (every name in names { is_missing(name, facts, branches) })
+      and every branch in branches { not settles(facts, branches, branch.successor) }
+    :conflicting_successors(first, second) =>
+      first != second and points_to(facts, branches, first) and points_to(facts, branches, second)
+    :no_successor_fits => every branch in branches { rules_out(facts, branch) }
+  }
+}
+
+// A choice is never one that fuller records would have made differently, as a guess could be.
+pub proof fn more_facts_never_change_the_successor(
+  branches: [Branch],
+  some_facts: [Fact],
+  more_facts: [Fact],
+) {
+  require every fact in some_facts { more_facts.has(fact) }
+
+  claim if choose(branches, some_facts) is :chosen(successor) {
+    choose(branches, more_facts) == :chosen(successor) or not is_consistent(more_facts)
+  }
+}
