@@ -1,0 +1,136 @@
+// The two code books and the mapping between them, checked against each other.
+
+import ./splits { Branch }
+
+// The merchant has response_days calendar days to respond, from the day that a case is opened.
+pub data Code { id: Text, response_days: Size }
+
+pub data Book { name: Text, codes: List<Code> }
+
+pub type Target = single(Text) | split(List<Branch>)
+
+// Says where one code of the old book goes in the new one.
+pub data Route { old_code: Text, target: Target }
+
+pub type PlanError =
+  | same_book_name(Text)
+  | code_listed_twice(book: Text, code: Text)
+  | code_not_in_book(book: Text, code: Text)
+  | code_mapped_twice(Text)
+  | empty_split(Text)
+  | default_branch(Text)
+  | impossible_branch(code: Text, fact: Text)
+
+PlanError is Shown {
+  fn text(self) -> Text {
+    match self {
+      :same_book_name(name) => "both books are named {name}"
+      :code_listed_twice(book, code) => "{book} lists code {code} twice"
+      :code_not_in_book(book, code) => "the mapping names code {code}, which isn't in {book}"
+      :code_mapped_twice(code) => "the mapping has two routes for code {code}"
+      :empty_split(code) => "the split of code {code} has no branches"
+      :default_branch(code) => "a branch of code {code} has no conditions, so it would be a guess"
+      :impossible_branch(code, fact) => "a branch of code {code} needs {fact} to be true and false"
+    }
+  }
+}
+
+pub type Plan {
+  pub readonly old_book: Book,
+  pub readonly new_book: Book,
+  pub readonly mapping: List<Route>,
+}
+  claim is_sound(@old_book, @new_book, @mapping)
+
+// Fails at the first mistake in the books or the mapping. An old code may be left without a route.
+pub fn Plan.new(take old_book: Book, take new_book: Book, take mapping: List<Route>) -> Plan
+    fails PlanError {
+  claim succeeds == is_sound(old old_book, old new_book, old mapping)
+  claim if succeeds {
+    result.old_book == old old_book
+      and result.new_book == old new_book
+      and result.mapping == old mapping
+  }
+
+  // The name is what tells a case that's been re-filed from one that hasn't.
+  if old_book.name == new_book.name { fail :same_book_name(old_book.name) }
+  check_book(old_book)
+  check_book(new_book)
+
+  for at, route in mapping {
+    check_route(route, old_book, new_book)
+    if mapping[..at].any(earlier => earlier.old_code == route.old_code) {
+      fail :code_mapped_twice(route.old_code)
+    }
+  }
+
+  Plan { old_book, new_book, mapping }
+}
+
+pub fn Book.code(self, id: Str) -> read Code? { @codes.first_where(code => code.id == id) }
+
+fn check_book(book: Book) fails PlanError {
+  claim succeeds == has_distinct_codes(book)
+
+  for at, code in book.codes {
+    if book.codes[..at].any(earlier => earlier.id == code.id) {
+      fail :code_listed_twice(book.name, code.id)
+    }
+  }
+}
+
+fn check_route(route: Route, old_book: Book, new_book: Book) fails PlanError {
+  claim succeeds == is_sound_route(route, old_book, new_book)
+
+  check_listed(old_book, route.old_code)
+  match route.target {
+    :single(successor) => check_listed(new_book, successor)
+    :split(branches) => {
+      if branches.is_empty() { fail :empty_split(route.old_code) }
+      for branch in branches {
+        check_listed(new_book, branch.successor)
+        if branch.conditions.is_empty() { fail :default_branch(route.old_code) }
+        if splits.contradicted_names(branch.conditions).first() is some(fact) {
+          fail :impossible_branch(route.old_code, fact)
+        }
+      }
+    }
+  }
+}
+
+fn check_listed(book: Book, id: Str) fails PlanError {
+  if book.code(id) is none { fail :code_not_in_book(book.name, id) }
+}
+
+// The claims are written in these terms.
+
+pub spec fn lists(book: Book, id: Str) -> Bool {
+  any code in book.codes { code.id == id }
+}
+
+spec fn has_distinct_codes(book: Book) -> Bool {
+  every i in 0..book.codes.size {
+    every j in 0..i { book.codes[i].id != book.codes[j].id }
+  }
+}
+
+spec fn is_sound_route(route: Route, old_book: Book, new_book: Book) -> Bool {
+  lists(old_book, route.old_code) and match route.target {
+    :single(successor) => lists(new_book, successor)
+    :split(branches) => branches.size > 0 and every branch in branches {
+      lists(new_book, branch.successor)
+        and branch.conditions.size > 0
+        and splits.is_consistent(branch.conditions)
+    }
+  }
+}
+
+spec fn is_sound(old_book: Book, new_book: Book, mapping: [Route]) -> Bool {
+  old_book.name != new_book.name
+    and has_distinct_codes(old_book)
+    and has_distinct_codes(new_book)
+    and (every route in mapping { is_sound_route(route, old_book, new_book) })
+    and every i in 0..mapping.size {
+      every j in 0..i { mapping[i].old_code != mapping[j].old_code }
+    }
+}

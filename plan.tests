@@ -1,0 +1,66 @@
+import ./splits { Fact }
+
+fn book(name: Str, ids: [Str]) -> Book {
+  Book { name, codes: ids.map(id => Code { id, response_days: 30 }) }
+}
+
+fn plan_with(mapping: [Route]) -> Plan {
+  Plan.new(book("old", ["30", "41"]), book("new", ["A", "B"]), mapping)
+}
+
+fn split_of_30(branches: [Branch]) -> Plan {
+  plan_with([Route { old_code: "30", target: :split(branches) }])
+}
+
+const present = Fact { name: "present", value: true }
+const absent = Fact { name: "present", value: false }
+const when_present = Branch { conditions: [present], successor: "A" }
+
+test "two codes may share a successor, and a code may have no route" {
+  routes = ["30", "41"].map(old_code => Route { old_code, target: :single("A") })
+  expect plan_with(routes).mapping == routes
+  expect plan_with([]).mapping.is_empty()
+  expect split_of_30([when_present]).mapping.size == 1
+}
+
+test "the books need different names, and can't list a code twice" {
+  expect Plan.new(book("old", []), book("old", []), []) fails :same_book_name("old")
+  expect Plan.new(book("old", ["1", "2", "1"]), book("new", []), []) fails :code_listed_twice(
+    "old",
+    "1",
+  )
+  expect Plan.new(book("old", []), book("new", ["A", "A"]), []) fails :code_listed_twice("new", "A")
+}
+
+test "a route leads from the old book to the new one" {
+  expect plan_with([Route { old_code: "A", target: :single("B") }]) fails :code_not_in_book(
+    "old",
+    "A",
+  )
+  expect plan_with([Route { old_code: "30", target: :single("41") }]) fails :code_not_in_book(
+    "new",
+    "41",
+  )
+  expect split_of_30([
+    when_present,
+    Branch { conditions: [absent], successor: "Z" },
+  ]) fails :code_not_in_book("new", "Z")
+}
+
+test "a code can't be mapped twice" {
+  routes = ["A", "B"].map(id => Route { old_code: "30", target: :single(id) })
+  expect plan_with(routes) fails :code_mapped_twice("30")
+}
+
+test "a split needs branches, each with conditions that can be met" {
+  expect split_of_30([]) fails :empty_split("30")
+  expect split_of_30([
+    when_present,
+    Branch { conditions: [], successor: "B" },
+  ]) fails :default_branch("30")
+  expect split_of_30([
+    Branch { conditions: [present, absent], successor: "B" },
+  ]) fails :impossible_branch("30", "present")
+}
+
+expect "{PlanError.code_not_in_book("new", "Z")}" == "the mapping names code Z, which isn't in new"
