@@ -3,3 +3,164 @@
 pub module
 
 must be proved
+
+import time
+import ./plan as plans
+import ./splits
+
+pub type Book = plans.Book
+pub type Code = plans.Code
+pub type Route = plans.Route
+pub type Target = plans.Target
+pub type Plan = plans.Plan
+pub type PlanError = plans.PlanError
+pub type Branch = splits.Branch
+pub type Fact = splits.Fact
+pub type Doubt = splits.Doubt
+
+// Days since January 1, 1970, as a Date's day_number returns them.
+pub type Day = time.DayNumber
+
+pub type Status = open | closed
+
+pub data Case {
+  id: Text,
+  transaction: Text,
+  book: Text,  // The name of the book that its code is from.
+  code: Text,
+  opened_on: Day,
+  deadline: Day,
+  status: Status,
+}
+
+// What the caller's lookup knows of a transaction. One that isn't on record has no facts.
+pub type Answer = found(List<Fact>) | unavailable(Text)
+
+// The facts are those that the lookup returned. There are none if the code isn't split.
+pub data Refiled { before: Case, after: Case, facts: List<Fact> }
+pub data Review { case: Case, reason: Reason, facts: List<Fact> = [] }
+
+pub type Reason =
+  | wrong_book  // It isn't filed in the old book, perhaps because it's been re-filed already.
+  | unknown_code
+  | unmapped_code
+  | lookup_failed(Text)
+  | in_doubt(Doubt)
+  | deadline_out_of_range(successor: Text)
+
+type Outcome = refiled(Refiled) | review(Review)
+
+fn decide(plan: Plan, case: Case, lookup: readonly fn(Str) -> Answer) -> Outcome {
+  claim match result {
+    :refiled(entry) => entry.before == case and is_refiled_rightly(plan, entry)
+    :review(entry) => entry.case == case and has_true_reason(plan, entry)
+  }
+
+  claim if result is :refiled(entry) { has_looked_up_facts(plan, entry) }
+  claim if result is :review(entry) { reports_the_lookup(plan, entry) }
+
+  if case.book != plan.old_book.name { return :review(Review { case, reason: :wrong_book }) }
+  if plan.old_book.code(case.code) is none {
+    return :review(Review { case, reason: :unknown_code })
+  }
+
+  route = plan.mapping.first_where(route => route.old_code == case.code)
+    else return :review(Review { case, reason: :unmapped_code })
+
+  match route.target {
+    :single(successor) => file_under(plan.new_book, successor, case, [])
+    :split(branches) => match ask(case.transaction, lookup) {
+      :unavailable(why) => :review(Review { case, reason: :lookup_failed(why) })
+      :found(facts) => match splits.choose(branches, facts) {
+        :chosen(successor) => file_under(plan.new_book, successor, case, facts)
+        :in_doubt(doubt) => :review(Review { case, reason: :in_doubt(doubt), facts })
+      }
+    }
+  }
+}
+
+// A claim can't name the calls of a parameter, so the lookup is only ever called through this.
+fn ask(transaction: Str, lookup: readonly fn(Str) -> Answer) -> Answer { lookup(transaction) }
+
+fn file_under(book: Book, successor: Str, case: Case, take facts: List<Fact>) -> Outcome {
+  code = book.code(successor) else panic("a plan's successors are all in its new book")
+  deadline = Day.of(max(case.deadline, case.opened_on + code.response_days))
+    else return :review(Review { case, reason: :deadline_out_of_range(successor), facts })
+
+  after = Case { ..case, book: book.name, code: successor, deadline }
+  :refiled(Refiled { before: case, after, facts })
+}
+
+// The claims are written in these terms, which share no code with the functions that they judge.
+
+spec fn is_refiled_rightly(plan: Plan, entry: Refiled) -> Bool {
+  before = entry.before
+  after = entry.after
+
+  before.book == plan.old_book.name
+    and after
+      == Case { ..before, book: plan.new_book.name, code: after.code, deadline: after.deadline }
+    and leads_to(plan, before.code, entry.facts, after.code)
+    and any code in plan.new_book.codes {
+      code.id == after.code
+        and after.deadline == max(before.deadline, before.opened_on + code.response_days)
+    }
+}
+
+spec fn leads_to(plan: Plan, old_code: Str, facts: [Fact], successor: Str) -> Bool {
+  any route in plan.mapping {
+    route.old_code == old_code and match route.target {
+      :single(only) => only == successor
+      :split(branches) => splits.settles(facts, branches, successor)
+    }
+  }
+}
+
+spec fn is_split(plan: Plan, old_code: Str) -> Bool {
+  any route in plan.mapping { route.old_code == old_code and route.target is :split(_) }
+}
+
+spec fn has_true_reason(plan: Plan, entry: Review) -> Bool {
+  case = entry.case
+
+  match entry.reason {
+    :wrong_book => case.book != plan.old_book.name
+    :unknown_code => not plans.lists(plan.old_book, case.code)
+    :unmapped_code => every route in plan.mapping { route.old_code != case.code }
+    :lookup_failed(_) => is_split(plan, case.code)
+    :in_doubt(doubt) => any route in plan.mapping {
+      route.old_code == case.code
+        and route.target is :split(branches)
+        and splits.is_true_of(doubt, entry.facts, branches)
+    }
+    :deadline_out_of_range(successor) => leads_to(plan, case.code, entry.facts, successor)
+      and any code in plan.new_book.codes {
+        code.id == successor and case.opened_on + code.response_days > 2_932_896  // 9999-12-31
+      }
+  }
+}
+
+spec fn was_found(transaction: Str, facts: [Fact]) -> Bool {
+  any ask(asked, _) returned :found(found) { asked == transaction and found == facts }
+}
+
+spec fn was_unavailable(transaction: Str, why: Str) -> Bool {
+  any ask(asked, _) returned :unavailable(said) { asked == transaction and said == why }
+}
+
+spec fn has_looked_up_facts(plan: Plan, entry: Refiled) -> Bool {
+  if is_split(plan, entry.before.code) {
+    was_found(entry.before.transaction, entry.facts)
+  } else {
+    entry.facts.size == 0
+  }
+}
+
+spec fn reports_the_lookup(plan: Plan, entry: Review) -> Bool {
+  match entry.reason {
+    :lookup_failed(why) => was_unavailable(entry.case.transaction, why)
+    :in_doubt(_) | :deadline_out_of_range(_) =>
+      not is_split(plan, entry.case.code) or was_found(entry.case.transaction, entry.facts)
+    :wrong_book | :unknown_code | :unmapped_code => entry.facts.size == 0
+  }
+}

@@ -1,0 +1,79 @@
+fn yes(name: Str) -> Fact { Fact { name, value: true } }
+fn no(name: Str) -> Fact { Fact { name, value: false } }
+
+// Code 41 has one successor, 30 is split, and 99 has none. Code 30 is in both books.
+fn sample_plan() -> Plan {
+  old_codes = ["30", "41", "99"].map(id => Code { id, response_days: 45 })
+  new_codes: List<Code> = [
+    Code { id: "A", response_days: 30 },
+    Code { id: "B", response_days: 20 },
+    Code { id: "30", response_days: 60 },
+  ]
+
+  branches: List<Branch> = [
+    Branch { conditions: [yes("present")], successor: "A" },
+    Branch { conditions: [no("present"), yes("arrived")], successor: "B" },
+    Branch { conditions: [no("present"), no("arrived")], successor: "30" },
+  ]
+
+  Plan.new(Book { name: "old", codes: old_codes }, Book { name: "new", codes: new_codes }, [
+    Route { old_code: "41", target: :single("A") },
+    Route { old_code: "30", target: :split(branches) },
+  ])
+}
+
+fn open_case(id: Str, code: Str, deadline: Day = 110) -> Case {
+  Case { id, transaction: "t-{id}", book: "old", code, opened_on: 100, deadline, status: :open }
+}
+
+fn no_lookup(transaction: Str) -> Answer { panic("{transaction} shouldn't be looked up") }
+
+test "a re-filed case has the later deadline" {
+  (old_deadline, expected) = each((90, 130), (129, 130), (130, 130), (131, 131))
+  before = open_case("1", "41", Day(old_deadline))
+  after = Case { ..before, book: "new", code: "A", deadline: Day(expected) }
+  expect decide(sample_plan(), before, no_lookup) == :refiled(Refiled { before, after, facts: [] })
+}
+
+test "a split case gets the code and the deadline that its own transaction's facts lead to" {
+  before = open_case("1", "30")
+  facts: List<Fact> = [no("present"), yes("arrived")]
+  after = Case { ..before, book: "new", code: "B", deadline: 120 }
+  outcome = decide(sample_plan(), before, id => :found(if id == "t-1" { facts } else { [] }))
+  expect outcome == :refiled(Refiled { before, after, facts })
+}
+
+test "a case that the plan doesn't cover goes to review" {
+  (case, reason) = each(
+    (Case { ..open_case("1", "30"), book: "new" }, Reason.wrong_book),
+    (open_case("1", "A"), Reason.unknown_code),
+    (open_case("1", "99"), Reason.unmapped_code),
+  )
+
+  expect decide(sample_plan(), case, no_lookup) == :review(Review { case, reason })
+}
+
+test "a split case goes to review if its facts are missing, contradictory or unavailable" {
+  case = open_case("1", "30")
+  both: List<Fact> = [yes("present"), no("present")]
+  missing = Reason.in_doubt(:missing_facts(["present", "arrived"]))
+  contradictory = Reason.in_doubt(:contradictory_facts(["present"]))
+  (answer, entry) = each(
+    (Answer.found([]), Review { case, reason: missing }),
+    (Answer.found(both), Review { case, reason: contradictory, facts: both }),
+    (Answer.unavailable("down"), Review { case, reason: :lookup_failed("down") }),
+  )
+
+  expect decide(sample_plan(), case, _ => answer) == :review(entry)
+}
+
+test "a deadline may be the calendar's last day, but no later" {
+  last_day = time.Date { year: 9999, month: 12, day: 31 }.day_number()
+  just_fits = Case { ..open_case("1", "41"), opened_on: last_day - 30 }
+  expect decide(sample_plan(), just_fits, no_lookup) is :refiled(entry)
+    and entry.after.deadline == last_day
+
+  case = Case { ..just_fits, opened_on: last_day - 29 }
+  expect decide(sample_plan(), case, no_lookup)
+    == :review(Review { case, reason: :deadline_out_of_range("A") })
+}
