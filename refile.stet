@@ -48,6 +48,44 @@ pub type Reason =
   | in_doubt(Doubt)
   | deadline_out_of_range(successor: Text)
 
+// Each list keeps the order of the cases that were passed in.
+pub data Report { refiled: List<Refiled>, review: List<Review>, closed: List<Case> }
+
+// Re-files each open case or sends it to review, and passes the closed ones through. The lookup is
+// given a transaction's id, once for each open case whose code is split.
+pub fn migrate(plan: Plan, cases: [Case], lookup: readonly fn(Str) -> Answer) -> Report {
+  // Every open case comes out exactly once, and nothing else is re-filed or reviewed.
+  claim every case: Case {
+    times_reported(result, case)
+      == if case.status == :open { cases.count(each => each == case) } else { 0 }
+  }
+
+  claim result.closed == cases.filter(case => case.status == :closed)
+  claim every entry in result.refiled { is_refiled_rightly(plan, entry) }
+  claim every entry in result.review { has_true_reason(plan, entry) }
+
+  // The facts that those two claims go by are the lookup's own.
+  claim every entry in result.refiled { has_looked_up_facts(plan, entry) }
+  claim every entry in result.review { reports_the_lookup(plan, entry) }
+
+  // Whatever the books say, the merchant never loses a day, and no case is left on a dead code.
+  claim every entry in result.refiled { entry.after.deadline >= entry.before.deadline }
+  claim every entry in result.refiled { plans.lists(plan.new_book, entry.after.code) }
+
+  var report = Report { refiled: [], review: [], closed: [] }
+  for case in cases {
+    match case.status {
+      :closed => report.closed.push(case)
+      :open => match take decide(plan, case, lookup) {
+        :refiled(entry) => report.refiled.push(entry)
+        :review(entry) => report.review.push(entry)
+      }
+    }
+  }
+
+  report
+}
+
 type Outcome = refiled(Refiled) | review(Review)
 
 fn decide(plan: Plan, case: Case, lookup: readonly fn(Str) -> Answer) -> Outcome {
@@ -92,6 +130,11 @@ fn file_under(book: Book, successor: Str, case: Case, take facts: List<Fact>) ->
 }
 
 // The claims are written in these terms, which share no code with the functions that they judge.
+
+spec fn times_reported(report: Report, case: Case) -> Int {
+  report.refiled.count(entry => entry.before == case)
+    + report.review.count(entry => entry.case == case)
+}
 
 spec fn is_refiled_rightly(plan: Plan, entry: Refiled) -> Bool {
   before = entry.before

@@ -77,3 +77,53 @@ test "a deadline may be the calendar's last day, but no later" {
   expect decide(sample_plan(), case, no_lookup)
     == :review(Review { case, reason: :deadline_out_of_range("A") })
 }
+
+expect migrate(sample_plan(), [], no_lookup) == Report { refiled: [], review: [], closed: [] }
+
+test "closed cases pass through unchanged, whatever their code, and aren't looked up" {
+  cases =
+    ["30", "41", "99", "nonsense"].map(code => Case { ..open_case(code, code), status: :closed })
+  expect migrate(sample_plan(), cases, no_lookup)
+    == Report { refiled: [], review: [], closed: cases }
+}
+
+test "one failed lookup doesn't hold up the other cases, and each list keeps their order" {
+  cases = ["5", "4", "3", "2", "1"].map(id => open_case(id, "30"))
+  report = migrate(sample_plan(), cases, id => {
+    if id == "t-4" or id == "t-2" { :unavailable("down") } else { :found([yes("present")]) }
+  })
+
+  expect report.refiled.map(entry => entry.after.id) == ["5", "3", "1"]
+  expect report.review.map(entry => entry.case.id) == ["4", "2"]
+}
+
+test "a second run doesn't re-file a case again, though its new code is also an old one" {
+  first =
+    migrate(sample_plan(), [open_case("1", "30")], _ => :found([no("present"), no("arrived")]))
+  case = first.refiled[0].after
+  expect case.code == "30"
+
+  second = migrate(sample_plan(), [case], no_lookup)
+  expect second
+    == Report { refiled: [], review: [Review { case, reason: :wrong_book }], closed: [] }
+}
+
+port Ledger {
+  was_present(transaction: Str) readonly -> Bool
+}
+
+type FakeLedger {}
+
+FakeLedger is Ledger {
+  fn was_present(self, _transaction: Str) -> Bool { true }
+}
+
+test "the lookup can read a port, and is asked once for each open split case"
+    with Ledger = FakeLedger {} {
+  cases = [open_case("1", "30"), open_case("2", "41"), open_case("3", "30")]
+  report = migrate(sample_plan(), cases, id => :found([
+    Fact { name: "present", value: Ledger.was_present(id) },
+  ]))
+  expect report.refiled.map(entry => entry.after.code) == ["A", "A", "A"]
+  expect Ledger.was_present.calls.map(call => call.args.transaction) == ["t-1", "t-3"]
+}
