@@ -41,7 +41,8 @@ pub data Refiled { before: Case, after: Case, facts: List<Fact> }
 pub data Review { case: Case, reason: Reason, facts: List<Fact> = [] }
 
 pub type Reason =
-  | wrong_book  // It isn't filed in the old book, perhaps because it's been re-filed already.
+  | duplicate_id  // Another case in the list, open or closed, has the same id.
+  | wrong_book    // It isn't filed in the old book, perhaps because it's been re-filed already.
   | unknown_code
   | unmapped_code
   | lookup_failed(Text)
@@ -64,7 +65,13 @@ pub fn migrate(plan: Plan, cases: [Case], lookup: readonly fn(Str) -> Answer) ->
   claim every entry in result.refiled { is_refiled_rightly(plan, entry) }
   claim every entry in result.review { has_true_reason(plan, entry) }
 
-  // The facts that those two claims go by are the lookup's own.
+  // An id that's listed twice is never re-filed, since its rows could go to different codes.
+  claim every entry in result.refiled { not is_repeated(cases, entry.before.id) }
+  claim every entry in result.review {
+    (entry.reason is :duplicate_id) == is_repeated(cases, entry.case.id)
+  }
+
+  // The facts that these claims go by are the lookup's own.
   claim every entry in result.refiled { has_looked_up_facts(plan, entry) }
   claim every entry in result.review { reports_the_lookup(plan, entry) }
 
@@ -72,10 +79,12 @@ pub fn migrate(plan: Plan, cases: [Case], lookup: readonly fn(Str) -> Answer) ->
   claim every entry in result.refiled { entry.after.deadline >= entry.before.deadline }
   claim every entry in result.refiled { plans.lists(plan.new_book, entry.after.code) }
 
+  repeated = repeated_ids(cases)
   var report = Report { refiled: [], review: [], closed: [] }
   for case in cases {
     match case.status {
       :closed => report.closed.push(case)
+      :open if repeated.has(case.id) => report.review.push(Review { case, reason: :duplicate_id })
       :open => match take decide(plan, case, lookup) {
         :refiled(entry) => report.refiled.push(entry)
         :review(entry) => report.review.push(entry)
@@ -84,6 +93,23 @@ pub fn migrate(plan: Plan, cases: [Case], lookup: readonly fn(Str) -> Answer) ->
   }
 
   report
+}
+
+fn repeated_ids(cases: [Case]) -> Set<Text> {
+  claim every id: Text { result.has(id) == is_repeated(cases, id) }
+
+  var seen = Set<Text>(), repeated = Set<Text>()
+  for at, case in cases {
+    invariant every id: Text {
+      seen.has(id) == (cases[..at].count(each => each.id == id) > 0)
+    }
+
+    invariant every id: Text { repeated.has(id) == is_repeated(cases[..at], id) }
+
+    if seen.has(case.id) { repeated.add(case.id) } else { seen.add(case.id) }
+  }
+
+  repeated
 }
 
 type Outcome = refiled(Refiled) | review(Review)
@@ -95,7 +121,9 @@ fn decide(plan: Plan, case: Case, lookup: readonly fn(Str) -> Answer) -> Outcome
   }
 
   claim if result is :refiled(entry) { has_looked_up_facts(plan, entry) }
-  claim if result is :review(entry) { reports_the_lookup(plan, entry) }
+  claim if result is :review(entry) {
+    reports_the_lookup(plan, entry) and entry.reason is not :duplicate_id
+  }
 
   if case.book != plan.old_book.name { return :review(Review { case, reason: :wrong_book }) }
   if plan.old_book.code(case.code) is none {
@@ -136,6 +164,8 @@ spec fn times_reported(report: Report, case: Case) -> Int {
     + report.review.count(entry => entry.case == case)
 }
 
+spec fn is_repeated(cases: [Case], id: Str) -> Bool { cases.count(case => case.id == id) > 1 }
+
 spec fn is_refiled_rightly(plan: Plan, entry: Refiled) -> Bool {
   before = entry.before
   after = entry.after
@@ -167,6 +197,7 @@ spec fn has_true_reason(plan: Plan, entry: Review) -> Bool {
   case = entry.case
 
   match entry.reason {
+    :duplicate_id => true  // This depends on the other cases, so migrate claims it separately.
     :wrong_book => case.book != plan.old_book.name
     :unknown_code => not plans.lists(plan.old_book, case.code)
     :unmapped_code => every route in plan.mapping { route.old_code != case.code }
@@ -204,6 +235,6 @@ spec fn reports_the_lookup(plan: Plan, entry: Review) -> Bool {
     :lookup_failed(why) => was_unavailable(entry.case.transaction, why)
     :in_doubt(_) | :deadline_out_of_range(_) =>
       not is_split(plan, entry.case.code) or was_found(entry.case.transaction, entry.facts)
-    :wrong_book | :unknown_code | :unmapped_code => entry.facts.size == 0
+    :duplicate_id | :wrong_book | :unknown_code | :unmapped_code => entry.facts.size == 0
   }
 }

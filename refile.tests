@@ -127,3 +127,18 @@ test "the lookup can read a port, and is asked once for each open split case"
   expect report.refiled.map(entry => entry.after.code) == ["A", "A", "A"]
   expect Ledger.was_present.calls.map(call => call.args.transaction) == ["t-1", "t-3"]
 }
+
+test "rows that share an id go to review, and the others carry on" {
+  first = open_case("1", "41")
+  second = each(first, open_case("1", "30"))
+  report = migrate(sample_plan(), [first, open_case("2", "41"), second], no_lookup)
+  expect report.refiled.map(entry => entry.after.id) == ["2"]
+  expect report.review == [first, second].map(case => Review { case, reason: :duplicate_id })
+}
+
+test "a case that's listed as both open and closed isn't re-filed" {
+  case = open_case("1", "41")
+  closed = Case { ..case, status: :closed }
+  expect migrate(sample_plan(), [case, closed], no_lookup)
+    == Report { refiled: [], review: [Review { case, reason: :duplicate_id }], closed: [closed] }
+}
