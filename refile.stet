@@ -3,6 +3,8 @@
 pub module
 
 must be proved
+must not panic
+must terminate
 
 import time
 import ./plan as plans
@@ -149,6 +151,8 @@ fn decide(plan: Plan, case: Case, lookup: readonly fn(Str) -> Answer) -> Outcome
 fn ask(transaction: Str, lookup: readonly fn(Str) -> Answer) -> Answer { lookup(transaction) }
 
 fn file_under(book: Book, successor: Str, case: Case, take facts: List<Fact>) -> Outcome {
+  proved require plans.lists(book, successor)
+
   code = book.code(successor) else panic("a plan's successors are all in its new book")
   deadline = Day.of(max(case.deadline, case.opened_on + code.response_days))
     else return :review(Review { case, reason: :deadline_out_of_range(successor), facts })
