@@ -51,6 +51,20 @@ pub type Reason =
   | in_doubt(Doubt)
   | deadline_out_of_range(successor: Text)
 
+Reason is Shown {
+  fn text(self) -> Text {
+    match self {
+      :duplicate_id => "another case has the same id"
+      :wrong_book => "it isn't filed in the old book"
+      :unknown_code => "its code isn't in the old book"
+      :unmapped_code => "its code has no successor"
+      :lookup_failed(why) => "the lookup failed: {why}"
+      :in_doubt(doubt) => "{doubt}"
+      :deadline_out_of_range(successor) => "its deadline under {successor} is after the year 9999"
+    }
+  }
+}
+
 // Each list keeps the order of the cases that were passed in.
 pub data Report { refiled: List<Refiled>, review: List<Review>, closed: List<Case> }
 

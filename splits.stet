@@ -14,6 +14,17 @@ pub type Doubt =
   | conflicting_successors(Text, Text)  // The facts fit branches to both of these codes.
   | no_successor_fits  // The facts rule out every branch.
 
+Doubt is Shown {
+  fn text(self) -> Text {
+    match self {
+      :contradictory_facts(names) => "contradictory facts: {names.join(", ")}"
+      :missing_facts(names) => "missing facts: {names.join(", ")}"
+      :conflicting_successors(first, second) => "the facts fit both {first} and {second}"
+      :no_successor_fits => "the facts fit no successor"
+    }
+  }
+}
+
 pub type Choice = chosen(Text) | in_doubt(Doubt)
 
 // Chooses a successor only if one of its branches fits, and the facts rule out every branch that
