@@ -142,3 +142,61 @@ test "a case that's listed as both open and closed isn't re-filed" {
   expect migrate(sample_plan(), [case, closed], no_lookup)
     == Report { refiled: [], review: [Review { case, reason: :duplicate_id }], closed: [closed] }
 }
+
+// What the records say of one fact.
+type Told = nothing | yes | no | both
+data Row { code: Int where 0 <= it <= 3, is_open: Bool, deadline: u8, present: Told, arrived: Told }
+
+fn facts_told(name: Str, told: Told) -> List<Fact> {
+  match told {
+    :nothing => []
+    :yes => [yes(name)]
+    :no => [no(name)]
+    :both => [yes(name), no(name)]
+  }
+}
+
+// The sample plan, worked out by hand. It gives the successor and its days, or none for review.
+fn expected_successor(code: Str, present: Told, arrived: Told) -> (Text, Int)? {
+  match (code, present, arrived) {
+    ("41", _, _) => ("A", 30)
+    ("30", :yes, :nothing | :yes | :no) => ("A", 30)
+    ("30", :no, :yes) => ("B", 20)
+    ("30", :no, :no) => ("30", 60)
+    else => none
+  }
+}
+
+test "a batch comes out as the sample plan reads on paper" (rows: List<Row>) {
+  var cases = List<Case>(), records = Map<Text, List<Fact>>()
+  var refiled = List<Case>(), review = List<Case>(), closed = List<Case>()
+  for at, row in rows {
+    code = ["30", "41", "99", "nonsense"][row.code]
+    case = Case {
+      ..open_case("{at}", code, row.deadline),
+      status: if row.is_open { :open } else { :closed },
+    }
+
+    cases.push(case)
+    records[case.transaction] =
+      facts_told("present", row.present) + facts_told("arrived", row.arrived)
+
+    if not row.is_open {
+      closed.push(case)
+    } else if expected_successor(code, row.present, row.arrived) is some((successor, days)) {
+      refiled.push(Case {
+        ..case,
+        book: "new",
+        code: successor,
+        deadline: Day(max(case.deadline, 100 + days)),
+      })
+    } else {
+      review.push(case)
+    }
+  }
+
+  report = migrate(sample_plan(), cases, id => :found(records[id]))
+  expect report.refiled.map(entry => entry.after) == refiled
+  expect report.review.map(entry => entry.case) == review
+  expect report.closed == closed
+}
