@@ -11,3 +11,8 @@
 4. Closed cases come out unchanged.
 5. A case goes to review only for a reason that's true, and arrives there unchanged.
 6. Looking up facts never alters our records.
+
+## Other rules
+- Ids, codes, book names and fact names are compared exactly, so case and spaces matter.
+- A case's old deadline is taken as it's given, and isn't checked against the old book's response window.
+- If several reasons for review apply, the first of these is given: a duplicate id, the wrong book, an unknown code, an unmapped code, a failed lookup, contradictory facts, conflicting successors, missing facts.
