@@ -224,6 +224,7 @@ spec fn has_true_reason(plan: Plan, entry: Review) -> Bool {
       route.old_code == case.code
         and route.target is :split(branches)
         and splits.is_true_of(doubt, entry.facts, branches)
+        and not splits.is_settled(entry.facts, branches)
     }
     :deadline_out_of_range(successor) => leads_to(plan, case.code, entry.facts, successor)
       and any code in plan.new_book.codes {

@@ -35,6 +35,12 @@ pub fn choose(branches: [Branch], facts: [Fact]) -> Choice {
     :in_doubt(doubt) => is_true_of(doubt, facts, branches)
   }
 
+  // A settled split is never in doubt. No plan has a branch that contradicts itself.
+  claim if result is :in_doubt(_)
+      and every branch in branches { is_consistent(branch.conditions) } {
+    not is_settled(facts, branches)
+  }
+
   contradicted = contradicted_names(facts)
   if not contradicted.is_empty() { return :in_doubt(:contradictory_facts(contradicted)) }
 
@@ -117,10 +123,26 @@ pub spec fn points_to(facts: [Fact], branches: [Branch], successor: Str) -> Bool
   any branch in branches { branch.successor == successor and confirms(facts, branch) }
 }
 
+// One way that all the facts could turn out. Those that it doesn't name are false.
+pub spec data Truth { true_names: SpecSet<Text> }
+
+pub spec fn agrees(truth: Truth, facts: [Fact]) -> Bool {
+  every fact in facts { truth.true_names.has(fact.name) == fact.value }
+}
+
+// However the other facts turn out, some branch fits, and all that fit lead to this successor.
 pub spec fn settles(facts: [Fact], branches: [Branch], successor: Str) -> Bool {
-  is_consistent(facts)
-    and points_to(facts, branches, successor)
-    and every branch in branches { branch.successor == successor or rules_out(facts, branch) }
+  is_consistent(facts) and every truth: Truth {
+    if agrees(truth, facts) {
+      (any branch in branches { agrees(truth, branch.conditions) }) and every branch in branches {
+        if agrees(truth, branch.conditions) { branch.successor == successor }
+      }
+    }
+  }
+}
+
+pub spec fn is_settled(facts: [Fact], branches: [Branch]) -> Bool {
+  any successor: Text { settles(facts, branches, successor) }
 }
 
 pub spec fn is_missing(name: Str, facts: [Fact], branches: [Branch]) -> Bool {
@@ -134,8 +156,7 @@ pub spec fn is_true_of(doubt: Doubt, facts: [Fact], branches: [Branch]) -> Bool 
     :contradictory_facts(names) => names.size > 0
       and every name in names { states(facts, name, true) and states(facts, name, false) }
     :missing_facts(names) => names.size > 0
-      and (every name in names { is_missing(name, facts, branches) })
-      and every branch in branches { not settles(facts, branches, branch.successor) }
+      and every name in names { is_missing(name, facts, branches) }
     :conflicting_successors(first, second) =>
       first != second and points_to(facts, branches, first) and points_to(facts, branches, second)
     :no_successor_fits => every branch in branches { rules_out(facts, branch) }

@@ -1,3 +1,5 @@
+import random
+
 fn yes(name: Str) -> Fact { Fact { name, value: true } }
 fn no(name: Str) -> Fact { Fact { name, value: false } }
 
@@ -72,5 +74,75 @@ test "order never decides" (rows: List<(List<(Name, Bool)>, Name)>, known: List<
   match choose(branches, facts) {
     :chosen(successor) => expect backward == :chosen(successor)
     :in_doubt(_) => expect backward is :in_doubt(_)
+  }
+}
+
+const model_names: List<Text> = ["a", "b", "c", "d", "e"]
+
+// Decides a split as the rules read, by trying every way that the missing facts could turn out.
+fn choose_slowly(branches: [Branch], facts: [Fact]) -> Choice {
+  var successors = Set<Text>(), has_gap = false
+  var possible = List.filled(branches.size, false), certain = List.filled(branches.size, true)
+  for bits in 0..(1 << model_names.size) {
+    truth = List.filled_by(model_names.size, at => Fact {
+      name: model_names[at],
+      value: ((bits >> at) & 1) == 1,
+    })
+
+    if not facts.all(fact => truth.has(fact)) { continue }
+
+    var has_fit = false
+    for at, branch in branches {
+      if branch.conditions.all(condition => truth.has(condition)) {
+        has_fit = true
+        possible[at] = true
+        successors.add(branch.successor)
+      } else {
+        certain[at] = false
+      }
+    }
+
+    if not has_fit { has_gap = true }
+  }
+
+  if successors.is_empty() { return :in_doubt(:no_successor_fits) }
+  if successors.size == 1 and not has_gap { return :chosen(successors.keys()[0]) }
+
+  var sure = List<Text>(), missing = List<Text>()
+  for at, branch in branches {
+    if certain[at] { sure.push_unique(branch.successor) }
+    for condition in branch.conditions {
+      if possible[at] and facts.all(fact => fact.name != condition.name) {
+        missing.push_unique(condition.name)
+      }
+    }
+  }
+
+  :in_doubt(
+    if sure.size > 1 { :conflicting_successors(sure[0], sure[1]) } else { :missing_facts(missing) }
+  )
+}
+
+fn draw_facts(edit rng: random.Rng, count: Size) -> List<Fact> {
+  var names = copy model_names
+  rng.shuffle(edit names)
+  names.first_items(count).map(name => Fact { name, value: rng.below(2) == 0 })
+}
+
+// Most branches lead to A, so that many of these splits are settled, and many only just aren't.
+test "a split comes out as it does when every combination is tried" (seed: u64) {
+  var rng = random.new(seed)
+  for _ in 0..20 {
+    branches = List.filled_by(1 + rng.below(20), _ => {
+      size = if rng.below(8) == 0 { 1 } else { 2 + rng.below(2) }
+      Branch {
+        conditions: draw_facts(edit rng, size),
+        successor: if rng.below(12) == 0 { "B" } else { "A" },
+      }
+    })
+
+    count = rng.below(4)
+    facts = draw_facts(edit rng, count)
+    expect choose(branches, facts) == choose_slowly(branches, facts)
   }
 }
