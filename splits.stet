@@ -1,5 +1,7 @@
 // Chooses the successor of a split code from what's known about a transaction.
 
+import ./coverage
+
 // A yes-or-no statement about a transaction, such as that "card_present" is false. A fact that
 // isn't stated is unknown, and is never taken to be false.
 pub data Fact { name: Text, value: Bool }
@@ -27,8 +29,8 @@ Doubt is Shown {
 
 pub type Choice = chosen(Text) | in_doubt(Doubt)
 
-// Chooses a successor only if one of its branches fits, and the facts rule out every branch that
-// leads elsewhere. So the order of the branches never decides.
+// Chooses a successor only if the facts rule out every branch that leads elsewhere, and one of its
+// own fits however the missing facts turn out. So the order of the branches never decides.
 pub fn choose(branches: [Branch], facts: [Fact]) -> Choice {
   claim match result {
     :chosen(successor) => settles(facts, branches, successor)
@@ -45,7 +47,15 @@ pub fn choose(branches: [Branch], facts: [Fact]) -> Choice {
   if not contradicted.is_empty() { return :in_doubt(:contradictory_facts(contradicted)) }
 
   fitting = branches.first_where(branch => branch.fits(facts)) else {
-    if branches.all(branch => branch.is_ruled_out(facts)) { return :in_doubt(:no_successor_fits) }
+    open = branches.first_where(branch => not branch.is_ruled_out(facts))
+      else return :in_doubt(:no_successor_fits)
+
+    // No branch fits yet, but several may cover every way that the missing facts could turn out.
+    if not has_open_rival(branches, facts, open.successor)
+        and coverage.some_branch_must_fit(branches, facts) {
+      return :chosen(open.successor)
+    }
+
     return :in_doubt(:missing_facts(missing_names(branches, facts)))
   }
 
@@ -55,11 +65,15 @@ pub fn choose(branches: [Branch], facts: [Fact]) -> Choice {
     return :in_doubt(:conflicting_successors(successor, rival.successor))
   }
 
-  if branches.any(other => other.successor != successor and not other.is_ruled_out(facts)) {
+  if has_open_rival(branches, facts, successor) {
     return :in_doubt(:missing_facts(missing_names(branches, facts)))
   }
 
   :chosen(successor)
+}
+
+fn has_open_rival(branches: [Branch], facts: [Fact], successor: Str) -> Bool {
+  branches.any(other => other.successor != successor and not other.is_ruled_out(facts))
 }
 
 fn Branch.fits(self, facts: [Fact]) -> Bool { @conditions.all(condition => facts.has(condition)) }
@@ -68,7 +82,7 @@ fn Branch.is_ruled_out(self, facts: [Fact]) -> Bool {
   @conditions.any(condition => facts.any(fact => fact.denies(condition)))
 }
 
-fn Fact.denies(self, other: Fact) -> Bool { @value != other.value and @name == other.name }
+pub fn Fact.denies(self, other: Fact) -> Bool { @value != other.value and @name == other.name }
 
 // Returns each name that's stated to be both true and false, once.
 pub fn contradicted_names(facts: [Fact]) -> List<Text> {
