@@ -11,14 +11,22 @@ pub fn some_branch_must_fit(branches: [Branch], facts: [Fact]) -> Bool {
   has_no_gap(supposing(branches.map(branch => branch.conditions), facts))
 }
 
-// Supposes one fact at a time, both ways, until a row fits or none is left.
+// Supposes one fact at a time, both ways, until a row fits or none is left. No method is quick
+// on every table, and test/forty_facts.stet has a shape that needs each of the shortcuts here.
 fn has_no_gap(take whole: Table) -> Bool {
-  var pending: List<Table> = [whole]
+  var pending: List<Table> = [whole], seen = Set<Table>()
   while pending.pop() is some(rows) {
     decreases pending.sum(each => 3.power(size_of(each)))
 
     shortest = rows.min_by(row => row.size) else return false
-    fact = shortest.first() else continue
+    fact = shortest.max_by(condition => times_asked(rows, condition.name)) else continue
+
+    // Different guesses often leave the same rows. A row with one condition leaves no guess to
+    // make.
+    if shortest.size > 1 and not seen.add(rows) { continue }
+
+    // A table that has all of these rows can only have a gap if they do.
+    while pending.last() is some(other) and is_part_of(rows, other) { _ = pending.pop() }
 
     // The side that rules out the shortest row is likelier to have a gap, so it's tried first.
     pending.push(supposing(rows, [fact]))
@@ -37,6 +45,20 @@ fn supposing(rows: [Row], facts: [Fact]) -> Table {
   }
 
   left
+}
+
+fn times_asked(rows: [Row], name: Str) -> Int {
+  rows.count(row => row.any(condition => condition.name == name))
+}
+
+// Tables keep their rows in the branches' order, so one pass is enough.
+fn is_part_of(rows: [Row], other: [Row]) -> Bool {
+  var found: Size = 0
+  for row in other {
+    if found < rows.size and rows[found] == row { found += 1 }
+  }
+
+  found == rows.size
 }
 
 spec fn size_of(rows: [Row]) -> Int { rows.sum(row => row.size) }

@@ -1,0 +1,123 @@
+// Times splits that ask about forty facts, in shapes that would each stall a simpler search. Every
+// branch leads to one successor and the lookup returns nothing, so only a gap can unsettle them.
+import random
+import refile { Book, Branch, Case, Code, Fact, Plan, Route }
+
+// A branch's conditions, where 3 says that f3 is true, and -3 that it's false.
+type Row = List<Int>
+
+// Has a row for each combination of these facts.
+fn every_way(numbers: [Int]) -> List<Row> {
+  List.filled_by(1 << numbers.size, bits => List.filled_by(numbers.size, at => {
+    if ((bits >> at) & 1) == 1 { numbers[at] } else { -numbers[at] }
+  }))
+}
+
+// Has the rows in which an even number of these facts are true, or else an odd number.
+fn parity(numbers: [Int], is_even: Bool) -> List<Row> {
+  every_way(numbers).filter(row => (row.count(n => n > 0) % 2 == 0) == is_even)
+}
+
+fn first_that_is_true() -> List<Row> {
+  List.filled_by(41, last => List.filled_by(min(last + 1, 40), at => {
+    if at == last { at + 1 } else { -(at + 1) }
+  }))
+}
+
+// The short rows leave gaps, and it's the table after them that covers everything.
+fn table_after_distractions() -> List<Row> {
+  pairs = List.filled_by(18, at => parity([2 * at + 1, 2 * at + 2], true)).flat_map(rows => rows)
+  long = List.filled_by(30, row => List.filled_by(8, at => (row + 5 * at) % 36 + 1))
+  pairs + long + every_way([37, 38, 39, 40])
+}
+
+// A flowchart, whose next question depends on the answers so far.
+fn flowchart(edit rng: random.Rng) -> List<Row> {
+  var rows: List<Row> = [[]]
+  while rows.size < 500 {
+    at = rng.below(rows.size)
+    number = 1 + rng.below(40)
+    if rows[at].any(n => n.abs() == number) { continue }
+    rows.push(rows[at] + [number])
+    rows[at].push(-number)
+  }
+
+  rows
+}
+
+// The facts are the edges of a grid that wraps around, and each corner has rows for its four. Every
+// edge has two corners, so it can't be that just one corner has an odd number of true edges.
+fn grid() -> List<Row> {
+  List
+    .filled_by(20, at => {
+      left = at - at % 5 + (at + 4) % 5
+      parity([at + 1, left + 1, at + 21, (at + 15) % 20 + 21], at == 0)
+    })
+    .flat_map(rows => rows)
+}
+
+fn shuffled(take rows: List<Row>, edit rng: random.Rng) -> List<Row> {
+  var mixed = rows
+  for edit row in mixed { rng.shuffle(edit row) }
+  rng.shuffle(edit mixed)
+  mixed
+}
+
+fn plan_of(rows: [Row]) -> Plan {
+  branches = rows.map(row => Branch {
+    conditions: row.map(n => Fact { name: "f{n.abs()}", value: n > 0 }),
+    successor: "10.4",
+  })
+
+  Plan.new(
+    Book { name: "old", codes: [Code { id: "83", response_days: 30 }] },
+    Book { name: "new", codes: [Code { id: "10.4", response_days: 45 }] },
+    [Route { old_code: "83", target: :split(branches) }],
+  )
+}
+
+data Trial { name: Text, rows: List<Row>, is_settled: Bool, cases: Size, limit: Duration = 1s }
+
+fn passes(trial: Trial) -> Bool {
+  plan = plan_of(trial.rows)
+  cases = List.filled_by(trial.cases, at => Case {
+    id: "case-{at}",
+    transaction: "sale-{at}",
+    book: "old",
+    code: "83",
+    opened_on: 20_800,
+    deadline: 20_830,
+    status: :open,
+  })
+
+  start = Clock.monotonic()
+  report = refile.migrate(plan, cases, _ => :found([]))
+  took = Clock.monotonic() - start
+
+  Console.print("{trial.name}: re-filed {report.refiled.size} of {cases.size} in {took}")
+  took < trial.limit and report.refiled.size == if trial.is_settled { cases.size } else { 0 }
+}
+
+fn main() -> u8 {
+  var rng = random.new(1)
+  chain = first_that_is_true()
+  trials = [
+    Trial { name: "first that's true", rows: chain, is_settled: true, cases: 100 },
+    Trial { name: "the same with a gap", rows: chain[..40], is_settled: false, cases: 100 },
+    Trial { name: "distractions", rows: table_after_distractions(), is_settled: true, cases: 200 },
+    Trial { name: "flowchart", rows: flowchart(edit rng), is_settled: true, cases: 20 },
+    Trial { name: "grid", rows: grid(), is_settled: true, cases: 1, limit: 5s },
+  ]
+
+  var failures = 0
+  for trial in trials {
+    if not passes(trial) { failures += 1 }
+
+    // Fewer tables come up twice when the rows are in no order.
+    rows = shuffled(trial.rows, edit rng)
+    mixed = Trial { ..trial, name: "{trial.name}, shuffled", rows, limit: trial.limit * 5 }
+    if not passes(mixed) { failures += 1 }
+  }
+
+  if failures == 0 { 0 } else { 1 }
+}
