@@ -1,6 +1,8 @@
 // Finds out whether a split's branches, taken together, leave any way for the facts to miss them.
 
-import ./splits { Branch, Fact }
+part proofs/coverage
+
+import ./splits { Branch, Fact, Truth, agrees }
 
 // The conditions of one branch that the facts so far leave open. A row with none left fits.
 type Row = List<Fact>
@@ -8,29 +10,55 @@ type Table = List<Row>
 
 // Returns true if some branch fits, however the facts that aren't given turn out.
 pub fn some_branch_must_fit(branches: [Branch], facts: [Fact]) -> Bool {
-  has_no_gap(supposing(branches.map(branch => branch.conditions), facts))
+  proved require splits.is_consistent(facts)
+  claim result == splits.leaves_no_gap(facts, branches)
+
+  rows = branches.map(branch => branch.conditions)
+  prove every truth: Truth {
+    has_fit(rows, truth) == any branch in branches { agrees(truth, branch.conditions) }
+  }
+
+  has_no_gap(supposing(rows, facts))
 }
 
 // Supposes one fact at a time, both ways, until a row fits or none is left. No method is quick
 // on every table, and test/forty_facts.stet has a shape that needs each of the shortcuts here.
 fn has_no_gap(take whole: Table) -> Bool {
+  claim result == is_covered(old whole)
+
+  spec is_whole_covered = is_covered(whole)
   var pending: List<Table> = [whole], seen = Set<Table>()
   while pending.pop() is some(rows) {
-    decreases pending.sum(each => 3.power(size_of(each)))
+    invariant is_whole_covered == every each in pending { is_covered(each) }
+    invariant every earlier: Table {
+      if seen.has(earlier) and not is_covered(earlier) { has_gap_below(pending, size_of(earlier)) }
+    }
 
+    decreases work_left(pending)
+
+    proof plain_tables(rows)
     shortest = rows.min_by(row => row.size) else return false
     fact = shortest.max_by(condition => times_asked(rows, condition.name)) else continue
 
-    // Different guesses often leave the same rows. A row with one condition leaves no guess to
-    // make.
+    // Different paths often leave the same rows. Only those where the search forks are kept.
     if shortest.size > 1 and not seen.add(rows) { continue }
 
-    // A table that has all of these rows can only have a gap if they do.
-    while pending.last() is some(other) and is_part_of(rows, other) { _ = pending.pop() }
+    drop_wider(edit pending, rows)
 
     // The side that rules out the shortest row is likelier to have a gap, so it's tried first.
-    pending.push(supposing(rows, [fact]))
-    pending.push(supposing(rows, [Fact { ..fact, value: not fact.value }]))
+    denial = Fact { ..fact, value: not fact.value }
+    proof both_ways(rows, fact, denial)
+    if_so = supposing(rows, [fact])
+    if_not = supposing(rows, [denial])
+    prove is_covered(rows) == (is_covered(if_so) and is_covered(if_not))
+    prove size_of(if_so) < size_of(rows) and size_of(if_not) < size_of(rows)
+    prove weight(size_of(if_so)) + weight(size_of(if_not)) < weight(size_of(rows)) by {
+      weight_grows(size_of(if_so), size_of(rows))
+      weight_grows(size_of(if_not), size_of(rows))
+    }
+
+    pending.push(if_so)
+    pending.push(if_not)
   }
 
   true
@@ -38,12 +66,26 @@ fn has_no_gap(take whole: Table) -> Bool {
 
 // Drops the rows that the facts rule out, and the conditions that they meet.
 fn supposing(rows: [Row], facts: [Fact]) -> Table {
+  proved require splits.is_consistent(facts)
+  claim is_covered(result) == is_covered_given(rows, facts)
+  claim size_of(result) <= size_of(rows)
+  claim ignores(rows, facts) or size_of(result) < size_of(rows)
+
   var left = Table()
-  for row in rows {
+  for at, row in rows {
+    invariant every truth: Truth {
+      if agrees(truth, facts) { has_fit(left, truth) == has_fit(rows[..at], truth) }
+    }
+
+    invariant ignores(left, facts)
+    invariant size_of(left) <= size_of(rows[..at])
+    invariant ignores(rows[..at], facts) or size_of(left) < size_of(rows[..at])
+
     if row.any(condition => facts.any(fact => fact.denies(condition))) { continue }
     left.push(row.filter(condition => not facts.has(condition)))
   }
 
+  proof covered_without(left, facts)
   left
 }
 
@@ -51,14 +93,26 @@ fn times_asked(rows: [Row], name: Str) -> Int {
   rows.count(row => row.any(condition => condition.name == name))
 }
 
+// Drops the next tables while they have all of these rows, and so can only have a gap if these do.
+fn drop_wider(edit pending: List<Table>, rows: [Row]) {
+  claim pending.is_prefix_of(old pending)
+  claim every at in pending.size..(old pending).size { is_wider((old pending)[at], rows) }
+  claim work_left(pending) <= work_left(old pending)
+
+  while pending.last() is some(other) and is_part_of(rows, other) { _ = pending.pop() }
+}
+
 // Tables keep their rows in the branches' order, so one pass is enough.
 fn is_part_of(rows: [Row], other: [Row]) -> Bool {
+  claim if result { is_wider(other, rows) }
+
   var found: Size = 0
-  for row in other {
+  for at, row in other {
+    invariant found <= rows.size and every each in rows[..found] { other.has(each) }
+    invariant size_of(rows[..found]) <= size_of(other[..at])
+
     if found < rows.size and rows[found] == row { found += 1 }
   }
 
   found == rows.size
 }
-
-spec fn size_of(rows: [Row]) -> Int { rows.sum(row => row.size) }

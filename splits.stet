@@ -1,5 +1,7 @@
 // Chooses the successor of a split code from what's known about a transaction.
 
+part proofs/splits
+
 import ./coverage
 
 // A yes-or-no statement about a transaction, such as that "card_present" is false. A fact that
@@ -43,6 +45,7 @@ pub fn choose(branches: [Branch], facts: [Fact]) -> Choice {
     not is_settled(facts, branches)
   }
 
+  proof open_branches_decide(facts, branches)
   contradicted = contradicted_names(facts)
   if not contradicted.is_empty() { return :in_doubt(:contradictory_facts(contradicted)) }
 
@@ -144,13 +147,19 @@ pub spec fn agrees(truth: Truth, facts: [Fact]) -> Bool {
   every fact in facts { truth.true_names.has(fact.name) == fact.value }
 }
 
+pub spec fn leaves_no_gap(facts: [Fact], branches: [Branch]) -> Bool {
+  every truth: Truth {
+    if agrees(truth, facts) {
+      any branch in branches { agrees(truth, branch.conditions) }
+    }
+  }
+}
+
 // However the other facts turn out, some branch fits, and all that fit lead to this successor.
 pub spec fn settles(facts: [Fact], branches: [Branch], successor: Str) -> Bool {
-  is_consistent(facts) and every truth: Truth {
-    if agrees(truth, facts) {
-      (any branch in branches { agrees(truth, branch.conditions) }) and every branch in branches {
-        if agrees(truth, branch.conditions) { branch.successor == successor }
-      }
+  is_consistent(facts) and leaves_no_gap(facts, branches) and every truth: Truth {
+    every branch in branches {
+      if agrees(truth, facts) and agrees(truth, branch.conditions) { branch.successor == successor }
     }
   }
 }
@@ -187,5 +196,23 @@ pub proof fn more_facts_never_change_the_successor(
 
   claim if choose(branches, some_facts) is :chosen(successor) {
     choose(branches, more_facts) == :chosen(successor) or not is_consistent(more_facts)
+  }
+
+  open_branches_decide(more_facts, branches)
+  prove every truth: Truth {
+    if agrees(truth, more_facts) { agrees(truth, some_facts) }
+  }
+
+  prove every branch in branches {
+    if rules_out(some_facts, branch) { rules_out(more_facts, branch) }
+  }
+
+  if choose(branches, some_facts) is :chosen(successor) and is_consistent(more_facts) {
+    prove leaves_no_gap(more_facts, branches)
+    prove every branch in branches {
+      branch.successor == successor or rules_out(some_facts, branch)
+    }
+
+    prove not has_open_rival(branches, more_facts, successor)
   }
 }

@@ -1,0 +1,76 @@
+part of coverage
+
+spec fn has_fit(rows: [Row], truth: Truth) -> Bool {
+  any row in rows { agrees(truth, row) }
+}
+
+spec fn is_covered(rows: [Row]) -> Bool {
+  opaque
+  every truth: Truth { has_fit(rows, truth) }
+}
+
+spec fn is_covered_given(rows: [Row], facts: [Fact]) -> Bool {
+  every truth: Truth {
+    if agrees(truth, facts) { has_fit(rows, truth) }
+  }
+}
+
+spec fn ignores(rows: [Row], facts: [Fact]) -> Bool {
+  every row in rows {
+    every condition in row {
+      every fact in facts { fact.name != condition.name }
+    }
+  }
+}
+
+spec fn size_of(rows: [Row]) -> Int {
+  claim result >= 0
+
+  rows.sum(row => row.size)
+}
+
+spec fn is_wider(other: [Row], rows: [Row]) -> Bool {
+  size_of(rows) <= size_of(other) and if is_covered(rows) { is_covered(other) }
+}
+
+spec fn has_gap_below(pending: [Table], size: Int) -> Bool {
+  any rows in pending { not is_covered(rows) and size_of(rows) < size }
+}
+
+// A table outweighs any two smaller ones.
+spec fn weight(size: Int) -> Int {
+  claim result >= 1
+
+  if size <= 0 { 1 } else { 3 * weight(size - 1) }
+}
+
+spec fn work_left(pending: [Table]) -> Int { pending.sum(rows => weight(size_of(rows))) }
+
+proof fn weight_grows(low: Int, high: Int) {
+  require 0 <= low < high
+  claim 3 * weight(low) <= weight(high)
+}
+
+proof fn plain_tables(rows: [Row]) {
+  claim if rows.size == 0 { not is_covered(rows) }
+  claim if any row in rows { row.size == 0 } { is_covered(rows) }
+
+  prove if rows.size == 0 { not has_fit(rows, Truth { true_names: SpecSet<Text>() }) }
+}
+
+proof fn both_ways(rows: [Row], fact: Fact, denial: Fact) {
+  require fact.name == denial.name, fact.value != denial.value
+  claim is_covered(rows) == (is_covered_given(rows, [fact]) and is_covered_given(rows, [denial]))
+
+  prove every truth: Truth { agrees(truth, [fact]) or agrees(truth, [denial]) }
+}
+
+proof fn covered_without(rows: [Row], facts: [Fact]) {
+  require splits.is_consistent(facts), ignores(rows, facts)
+  claim is_covered(rows) == is_covered_given(rows, facts)
+
+  prove every truth: Truth {
+    agrees(splits.corrected(truth, facts), facts)
+      and if has_fit(rows, splits.corrected(truth, facts)) { has_fit(rows, truth) }
+  }
+}
