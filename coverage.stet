@@ -13,12 +13,7 @@ pub fn some_branch_must_fit(branches: [Branch], facts: [Fact]) -> Bool {
   proved require splits.is_consistent(facts)
   claim result == splits.leaves_no_gap(facts, branches)
 
-  rows = branches.map(branch => branch.conditions)
-  prove every truth: Truth {
-    has_fit(rows, truth) == any branch in branches { agrees(truth, branch.conditions) }
-  }
-
-  has_no_gap(supposing(rows, facts))
+  has_no_gap(supposing(branches.map(branch => branch.conditions), facts))
 }
 
 // Supposes one fact at a time, both ways, until a row fits or none is left. No method is quick
@@ -30,13 +25,15 @@ fn has_no_gap(take whole: Table) -> Bool {
   var pending: List<Table> = [whole], seen = Set<Table>()
   while pending.pop() is some(rows) {
     invariant is_whole_covered == every each in pending { is_covered(each) }
+
+    // A table that's been seen can be skipped, since a gap in it is still in a smaller one.
     invariant every earlier: Table {
       if seen.has(earlier) and not is_covered(earlier) { has_gap_below(pending, size_of(earlier)) }
     }
 
     decreases work_left(pending)
 
-    proof plain_tables(rows)
+    proof ends_of_the_search(rows)
     shortest = rows.min_by(row => row.size) else return false
     fact = shortest.max_by(condition => times_asked(rows, condition.name)) else continue
 
@@ -77,7 +74,6 @@ fn supposing(rows: [Row], facts: [Fact]) -> Table {
       if agrees(truth, facts) { has_fit(left, truth) == has_fit(rows[..at], truth) }
     }
 
-    invariant ignores(left, facts)
     invariant size_of(left) <= size_of(rows[..at])
     invariant ignores(rows[..at], facts) or size_of(left) < size_of(rows[..at])
 

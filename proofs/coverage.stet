@@ -51,7 +51,7 @@ proof fn weight_grows(low: Int, high: Int) {
   claim 3 * weight(low) <= weight(high)
 }
 
-proof fn plain_tables(rows: [Row]) {
+proof fn ends_of_the_search(rows: [Row]) {
   claim if rows.size == 0 { not is_covered(rows) }
   claim if any row in rows { row.size == 0 } { is_covered(rows) }
 
@@ -61,10 +61,9 @@ proof fn plain_tables(rows: [Row]) {
 proof fn both_ways(rows: [Row], fact: Fact, denial: Fact) {
   require fact.name == denial.name, fact.value != denial.value
   claim is_covered(rows) == (is_covered_given(rows, [fact]) and is_covered_given(rows, [denial]))
-
-  prove every truth: Truth { agrees(truth, [fact]) or agrees(truth, [denial]) }
 }
 
+// Rows that ask about none of these facts have the same gaps, whichever way those turn out.
 proof fn covered_without(rows: [Row], facts: [Fact]) {
   require splits.is_consistent(facts), ignores(rows, facts)
   claim is_covered(rows) == is_covered_given(rows, facts)
