@@ -1,8 +1,7 @@
 # Notes
 
 ## Open questions
-- **Where does a successor's response window start, and which days count?** The spec doesn't say. Here it's a number of calendar days from the day that the chargeback was opened, and the migration doesn't restart it. So a case that's overdue under both codes stays overdue.
-- **Which facts count as "missing or contradictory"?** Here a missing fact matters only if it could change the successor. A fact that's reported both ways always sends a split case to review, even if the split doesn't ask about it, since the record can't be trusted. A code with one successor needs no facts, so none are looked up for it.
+There are none.
 
 ## Rules that must always hold
 1. Every open case comes out exactly once: re-filed under one successor code, or on the review list with its reason.
@@ -11,8 +10,15 @@
 4. Closed cases come out unchanged.
 5. A case goes to review only for a reason that's true, and arrives there unchanged.
 6. Looking up facts never alters our records.
+7. A case is re-filed from a split only if no missing fact could have led to another successor, or to none.
+8. A case never goes to review for missing facts when its split is settled, as README.md defines that.
 
 ## Other rules
+- A response window is calendar days from the day that the case was opened, and migration doesn't restart it. So a case that's overdue under both codes stays overdue.
+- A fact that's returned both ways always sends a split case to review, even if the split doesn't ask about it or is settled without it.
+- A split case goes to review if its lookup fails, even if no fact could change its successor. A code with one successor needs no facts, so none are looked up for it.
+- "Missing facts" names every fact that wasn't returned and that a branch which isn't ruled out asks for, even if only some of them could change the successor.
+- A split that asks about forty facts mustn't hold up a batch.
 - Ids, codes, book names and fact names are compared exactly, so case and spaces matter.
 - A case's old deadline is taken as it's given, and isn't checked against the old book's response window.
 - If several reasons for review apply, the first of these is given: a duplicate id, the wrong book, an unknown code, an unmapped code, a failed lookup, contradictory facts, conflicting successors, missing facts.

@@ -59,9 +59,10 @@ demo/main.stet is a longer example, with calendar dates.
 
 - **The plan.** Each route is `:single("code")` or `:split(branches)`. `Plan.new` fails with a `PlanError` if the books have the same name, a code is listed or mapped twice, a route names a code that isn't in its book, a split has no branches, or a branch has no conditions or contradicts itself.
 - **Days** count from January 1, 1970, as `time.Date.day_number()` returns them. A code's own deadline is `opened_on + response_days`.
-- **Facts** are true or false, and one that the lookup leaves out is unknown. A successor is chosen only if the facts meet all the conditions of one of its branches, and rule out every branch that leads elsewhere.
+- **Facts** are true or false, and one that the lookup leaves out is unknown. A branch fits if all of its conditions hold.
+- **A split is settled** when the returned facts don't contradict each other and, however the others turned out, at least one branch would fit and all that fit would lead to the same successor. Only then is its case re-filed. So you can enter a table with a row for each combination, and needn't merge its rows.
 - **The lookup** is called once for each open case that needs its split resolved. It may read files or your own `readonly` ports. One that changes them doesn't compile.
-- **The report** has `refiled` (each case `before` and `after`, and the `facts` that were used), `review` (the unchanged `case`, its `reason` and any `facts`) and `closed`. Each keeps the order of your list. Saving them is up to you.
+- **The report** has `refiled` (each case `before` and `after`, and the `facts` that the lookup returned), `review` (the unchanged `case`, its `reason` and any `facts`) and `closed`. Each keeps the order of your list. Saving them is up to you.
 
 | Reason for review | What it means |
 |-|-|
@@ -81,10 +82,17 @@ These hold for every plan and list of cases, whatever the lookup answers.
 
 - Each open case that you pass comes out exactly once, either re-filed or for review, and nothing else gets on those lists. An id that's listed twice is never re-filed.
 - A re-filed case is under a code of the new book that its route leads to. Its deadline is the later of its old one and that code's, and only its book, code and deadline change.
-- A split is resolved only from facts that were looked up for that case's transaction. They don't contradict each other, and no further facts could have led to a different successor.
+- A split is resolved only from facts that were looked up for that case's transaction. They don't contradict each other, and no missing fact could have led to another successor, or to none.
+- A case whose split is settled never goes to review for missing facts, or for any other `:in_doubt` reason.
 - A case goes to review unchanged, and only for a reason that's true.
 - Closed cases come out unchanged and in order.
 - `Plan.new` refuses the mistakes listed above, and nothing else.
 - A migration finishes without a panic, if your lookup does and there's enough memory.
 
-These are only tested: the one-line function that calls your lookup and hands back its answer, how often it's called, the order of the re-filed and review lists, which reason or `PlanError` is given when several apply, that a reason names all the facts at fault, and the messages' wording. A test also migrates a million cases, which takes about a second.
+These are only tested: the one-line function that calls your lookup and hands back its answer, how often it's called, the order of the re-filed and review lists, which reason or `PlanError` is given when several apply, that a reason names all the facts at fault, and the messages' wording.
+
+## Speed
+
+Speed is only tested. A million cases take about a second. If no branch fits outright and all those left lead to one successor, each case needs a search for a combination of facts that no branch fits. On splits of forty facts, that takes about 0.3 ms for a list of 41 branches, and 3 ms for a flowchart of 500.
+
+No such search is quick on every split, and this one has no time limit, since giving up would send a settled case to review. The hardest split in test/forty_facts.stet is a puzzle of 160 interlocking branches, which takes up to 2 s and 370 MB for one case. Larger puzzles can take much longer.
