@@ -1,7 +1,7 @@
 # Notes
 
 ## Open questions
-There are none.
+- **What should happen if a split is too tangled to decide quickly?** No known method is quick on every split, so rule 8 can clash with not holding up a batch. Here rule 8 wins, and the search always runs to its end. README.md has the times.
 
 ## Rules that must always hold
 1. Every open case comes out exactly once: re-filed under one successor code, or on the review list with its reason.
