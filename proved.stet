@@ -3,12 +3,48 @@
 // A function that takes a closure is proved for the closures that it's given. This one asks a port
 // that promises nothing, so it stands for a lookup that may answer anything, and differently each
 // time.
-import ./refile { Answer, Case, Plan, Report }
+import ./refile { Answer, Case, Fact, Plan, Report, needs_facts }
 
 pub port AnyRecords {
   facts_of(transaction: Str) readonly -> Answer
 }
 
 pub fn migrate_with_any_lookup(plan: Plan, cases: [Case]) -> Report {
+  // The lookup is asked once for each case that needs it, and about no other transaction.
+  claim if succeeds {
+    AnyRecords.facts_of.calls.size == refile.ask.calls.size
+      and refile.ask.calls.size == cases.count(case => needs_facts(plan, cases, case))
+  }
+
+  claim before AnyRecords.facts_of(asked) {
+    any case in cases { case.transaction == asked and needs_facts(plan, cases, case) }
+  }
+
+  // Those cases are decided on the lookup's whole answer, with nothing dropped, added or moved.
+  claim every entry in result.refiled {
+    not needs_facts(plan, cases, entry.before) or records_gave(entry.before, entry.facts)
+  }
+
+  claim every entry in result.review {
+    not needs_facts(plan, cases, entry.case)
+      or if entry.reason is :lookup_failed(why) {
+        records_refused(entry.case, why)
+      } else {
+        records_gave(entry.case, entry.facts)
+      }
+  }
+
   refile.migrate(plan, cases, transaction => AnyRecords.facts_of(transaction))
+}
+
+spec fn records_gave(case: Case, facts: [Fact]) -> Bool {
+  any AnyRecords.facts_of(asked) returned :found(found) {
+    asked == case.transaction and found == facts
+  }
+}
+
+spec fn records_refused(case: Case, why: Str) -> Bool {
+  any AnyRecords.facts_of(asked) returned :unavailable(said) {
+    asked == case.transaction and said == why
+  }
 }

@@ -87,7 +87,9 @@ pub fn migrate(plan: Plan, cases: [Case], lookup: readonly fn(Str) -> Answer) ->
     (entry.reason is :duplicate_id) == is_repeated(cases, entry.case.id)
   }
 
-  // The facts that these claims go by are the lookup's own.
+  // The lookup is asked once for each case that needs it. The facts that these claims go by are
+  // those that `ask` returned, and proved.stet claims that they're the lookup's own.
+  claim ask.calls.size == cases.count(case => needs_facts(plan, cases, case))
   claim every entry in result.refiled { has_looked_up_facts(plan, entry) }
   claim every entry in result.review { reports_the_lookup(plan, entry) }
 
@@ -136,6 +138,7 @@ fn decide(plan: Plan, case: Case, lookup: readonly fn(Str) -> Answer) -> Outcome
     :review(entry) => entry.case == case and has_true_reason(plan, entry)
   }
 
+  claim ask.calls.size == if is_under_a_split(plan, case) { 1 } else { 0 }
   claim if result is :refiled(entry) { has_looked_up_facts(plan, entry) }
   claim if result is :review(entry) {
     reports_the_lookup(plan, entry) and entry.reason is not :duplicate_id
@@ -209,6 +212,14 @@ spec fn leads_to(plan: Plan, old_code: Str, facts: [Fact], successor: Str) -> Bo
 
 spec fn is_split(plan: Plan, old_code: Str) -> Bool {
   any route in plan.mapping { route.old_code == old_code and route.target is :split(_) }
+}
+
+spec fn is_under_a_split(plan: Plan, case: Case) -> Bool {
+  case.book == plan.old_book.name and is_split(plan, case.code)
+}
+
+internal spec fn needs_facts(plan: Plan, cases: [Case], case: Case) -> Bool {
+  case.status == :open and not is_repeated(cases, case.id) and is_under_a_split(plan, case)
 }
 
 spec fn has_true_reason(plan: Plan, entry: Review) -> Bool {

@@ -67,6 +67,14 @@ test "a split case goes to review if its facts are missing, contradictory or una
   expect decide(sample_plan(), case, _ => answer) == :review(entry)
 }
 
+test "a long answer is kept whole, so its last fact can contradict its first" {
+  case = open_case("1", "30")
+  count = each(3, 1000)
+  facts = [yes("present")] + List.filled_by(count, at => yes("note {at}")) + [no("present")]
+  reason = Reason.in_doubt(:contradictory_facts(["present"]))
+  expect decide(sample_plan(), case, _ => :found(facts)) == :review(Review { case, reason, facts })
+}
+
 test "a deadline may be the calendar's last day, but no later" {
   last_day = time.Date { year: 9999, month: 12, day: 31 }.day_number()
   just_fits = Case { ..open_case("1", "41"), opened_on: last_day - 30 }
