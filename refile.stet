@@ -38,7 +38,7 @@ pub data Case {
 // What the caller's lookup knows of a transaction. One that isn't on record has no facts.
 pub type Answer = found(List<Fact>) | unavailable(Text)
 
-// The facts are those that the lookup returned. There are none if the code isn't split.
+// The facts are those that the lookup returned. There are none if it failed or wasn't asked.
 pub data Refiled { before: Case, after: Case, facts: List<Fact> }
 pub data Review { case: Case, reason: Reason, facts: List<Fact> = [] }
 
@@ -90,7 +90,7 @@ pub fn migrate(plan: Plan, cases: [Case], lookup: readonly fn(Str) -> Answer) ->
   // The lookup is asked once for each case that needs it. The facts that these claims go by are
   // those that `ask` returned, and proved.stet claims that they're the lookup's own.
   claim ask.calls.size == cases.count(case => needs_facts(plan, cases, case))
-  claim every entry in result.refiled { has_looked_up_facts(plan, entry) }
+  claim every entry in result.refiled { has_looked_up_facts(plan, entry.before, entry.facts) }
   claim every entry in result.review { reports_the_lookup(plan, entry) }
 
   // Whatever the books say, the merchant never loses a day, and no case is left on a dead code.
@@ -139,7 +139,7 @@ fn decide(plan: Plan, case: Case, lookup: readonly fn(Str) -> Answer) -> Outcome
   }
 
   claim ask.calls.size == if is_under_a_split(plan, case) { 1 } else { 0 }
-  claim if result is :refiled(entry) { has_looked_up_facts(plan, entry) }
+  claim if result is :refiled(entry) { has_looked_up_facts(plan, entry.before, entry.facts) }
   claim if result is :review(entry) {
     reports_the_lookup(plan, entry) and entry.reason is not :duplicate_id
   }
@@ -252,19 +252,14 @@ spec fn was_unavailable(transaction: Str, why: Str) -> Bool {
   any ask(asked, _) returned :unavailable(said) { asked == transaction and said == why }
 }
 
-spec fn has_looked_up_facts(plan: Plan, entry: Refiled) -> Bool {
-  if is_split(plan, entry.before.code) {
-    was_found(entry.before.transaction, entry.facts)
-  } else {
-    entry.facts.size == 0
-  }
+spec fn has_looked_up_facts(plan: Plan, case: Case, facts: [Fact]) -> Bool {
+  if is_split(plan, case.code) { was_found(case.transaction, facts) } else { facts.size == 0 }
 }
 
 spec fn reports_the_lookup(plan: Plan, entry: Review) -> Bool {
   match entry.reason {
-    :lookup_failed(why) => was_unavailable(entry.case.transaction, why)
-    :in_doubt(_) | :deadline_out_of_range(_) =>
-      not is_split(plan, entry.case.code) or was_found(entry.case.transaction, entry.facts)
+    :lookup_failed(why) => was_unavailable(entry.case.transaction, why) and entry.facts.size == 0
+    :in_doubt(_) | :deadline_out_of_range(_) => has_looked_up_facts(plan, entry.case, entry.facts)
     :duplicate_id | :wrong_book | :unknown_code | :unmapped_code => entry.facts.size == 0
   }
 }

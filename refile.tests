@@ -86,6 +86,13 @@ test "a deadline may be the calendar's last day, but no later" {
     == :review(Review { case, reason: :deadline_out_of_range("A") })
 }
 
+test "a split case whose deadline is out of range keeps its facts for the reviewer" {
+  case = Case { ..open_case("1", "30"), opened_on: 2_932_896 }
+  facts: List<Fact> = [no("present"), yes("arrived")]
+  expect decide(sample_plan(), case, _ => :found(facts))
+    == :review(Review { case, reason: :deadline_out_of_range("B"), facts })
+}
+
 expect migrate(sample_plan(), [], no_lookup) == Report { refiled: [], review: [], closed: [] }
 
 test "closed cases pass through unchanged, whatever their code, and aren't looked up" {
