@@ -90,7 +90,7 @@ pub fn Fact.denies(self, other: Fact) -> Bool { @value != other.value and @name 
 // Returns each name that's stated to be both true and false, once.
 pub fn contradicted_names(facts: [Fact]) -> List<Text> {
   claim result.is_empty() == is_consistent(facts)
-  claim every name in result { states(facts, name, true) and states(facts, name, false) }
+  claim names_each_contradicted(result, facts)
 
   var names = List<Text>()
   for fact in facts {
@@ -102,7 +102,7 @@ pub fn contradicted_names(facts: [Fact]) -> List<Text> {
 
 // Returns the facts that are needed to confirm or rule out the branches that are still open.
 fn missing_names(branches: [Branch], facts: [Fact]) -> List<Text> {
-  claim every name in result { is_missing(name, facts, branches) }
+  claim names_each_missing(result, facts, branches)
   claim if result.is_empty() {
     every branch in branches { confirms(facts, branch) or rules_out(facts, branch) }
   }
@@ -174,12 +174,28 @@ pub spec fn is_missing(name: Str, facts: [Fact], branches: [Branch]) -> Bool {
   }
 }
 
+// Each fact at fault is named once, and nothing else is named.
+pub spec fn names_each_contradicted(names: [Text], facts: [Fact]) -> Bool {
+  has_no_repeats(names) and every name: Text {
+    names.has(name) == (states(facts, name, true) and states(facts, name, false))
+  }
+}
+
+pub spec fn names_each_missing(names: [Text], facts: [Fact], branches: [Branch]) -> Bool {
+  has_no_repeats(names)
+    and every name: Text { names.has(name) == is_missing(name, facts, branches) }
+}
+
+pub spec fn has_no_repeats(names: [Text]) -> Bool {
+  every i in 0..names.size {
+    every j in 0..i { names[i] != names[j] }
+  }
+}
+
 pub spec fn is_true_of(doubt: Doubt, facts: [Fact], branches: [Branch]) -> Bool {
   match doubt {
-    :contradictory_facts(names) => names.size > 0
-      and every name in names { states(facts, name, true) and states(facts, name, false) }
-    :missing_facts(names) => names.size > 0
-      and every name in names { is_missing(name, facts, branches) }
+    :contradictory_facts(names) => names.size > 0 and names_each_contradicted(names, facts)
+    :missing_facts(names) => names.size > 0 and names_each_missing(names, facts, branches)
     :conflicting_successors(first, second) =>
       first != second and points_to(facts, branches, first) and points_to(facts, branches, second)
     :no_successor_fits => every branch in branches { rules_out(facts, branch) }

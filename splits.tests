@@ -48,6 +48,11 @@ test "a fact that's reported both ways is a contradiction, even if no branch ask
     == :in_doubt(:contradictory_facts([name]))
 }
 
+test "every contradicted fact is named, once" {
+  facts = [yes("gift"), yes("present"), yes("arrived"), no("present"), no("gift"), yes("gift")]
+  expect choose(delivery, facts) == :in_doubt(:contradictory_facts(["gift", "present"]))
+}
+
 test "facts that fit two successors, or none, choose neither" {
   expect choose(channel, [yes("in_store"), yes("online")])
     == :in_doubt(:conflicting_successors("A", "B"))
