@@ -21,4 +21,4 @@
 - A split that asks about forty facts mustn't hold up a batch.
 - Ids, codes, book names and fact names are compared exactly, so case and spaces matter.
 - A case's old deadline is taken as it's given, and isn't checked against the old book's response window.
-- If several reasons for review apply, the first of these is given: a duplicate id, the wrong book, an unknown code, an unmapped code, a failed lookup, contradictory facts, conflicting successors, missing facts.
+- If several reasons for review apply, the first of these is given: a duplicate id, the wrong book, an unknown code, an unmapped code, a failed lookup, contradictory facts, conflicting successors, missing facts, no successor that fits, a deadline out of range.

@@ -80,6 +80,7 @@ pub fn migrate(plan: Plan, cases: [Case], lookup: readonly fn(Str) -> Answer) ->
   claim result.closed == cases.filter(case => case.status == :closed)
   claim every entry in result.refiled { is_refiled_rightly(plan, entry) }
   claim every entry in result.review { has_true_reason(plan, entry) }
+  claim every entry in result.review { has_no_earlier_reason(plan, entry) }
 
   // An id that's listed twice is never re-filed, since its rows could go to different codes.
   claim every entry in result.refiled { not is_repeated(cases, entry.before.id) }
@@ -138,6 +139,7 @@ fn decide(plan: Plan, case: Case, lookup: readonly fn(Str) -> Answer) -> Outcome
     :review(entry) => entry.case == case and has_true_reason(plan, entry)
   }
 
+  claim if result is :review(entry) { has_no_earlier_reason(plan, entry) }
   claim ask.calls.size == if is_under_a_split(plan, case) { 1 } else { 0 }
   claim if result is :refiled(entry) { has_looked_up_facts(plan, entry.before, entry.facts) }
   claim if result is :review(entry) {
@@ -241,6 +243,25 @@ spec fn has_true_reason(plan: Plan, entry: Review) -> Bool {
       and any code in plan.new_book.codes {
         code.id == successor and case.opened_on + code.response_days > 2_932_896  // 9999-12-31
       }
+  }
+}
+
+// No reason applies that comes before this one in NOTES.md's list. A duplicate id comes first of
+// all, which migrate claims separately.
+spec fn has_no_earlier_reason(plan: Plan, entry: Review) -> Bool {
+  case = entry.case
+  is_in_book = case.book == plan.old_book.name
+  is_known = is_in_book and plans.lists(plan.old_book, case.code)
+
+  match entry.reason {
+    :duplicate_id | :wrong_book => true
+    :unknown_code => is_in_book
+    :unmapped_code | :lookup_failed(_) | :deadline_out_of_range(_) => is_known
+    :in_doubt(doubt) => is_known and any route in plan.mapping {
+      route.old_code == case.code
+        and route.target is :split(branches)
+        and splits.is_first_doubt(doubt, entry.facts, branches)
+    }
   }
 }
 

@@ -53,6 +53,13 @@ test "a case that the plan doesn't cover goes to review" {
   expect decide(sample_plan(), case, no_lookup) == :review(Review { case, reason })
 }
 
+test "the wrong book is the reason, whatever the code, unless the id is a duplicate too" {
+  case = Case { ..open_case("1", each("30", "41", "99", "A")), book: "new" }
+  expect migrate(sample_plan(), [case], no_lookup).review == [Review { case, reason: :wrong_book }]
+  expect migrate(sample_plan(), [case, case], no_lookup).review
+    == List.filled(2, Review { case, reason: :duplicate_id })
+}
+
 test "a split case goes to review if its facts are missing, contradictory or unavailable" {
   case = open_case("1", "30")
   both: List<Fact> = [yes("present"), no("present")]

@@ -39,6 +39,8 @@ pub fn choose(branches: [Branch], facts: [Fact]) -> Choice {
     :in_doubt(doubt) => is_true_of(doubt, facts, branches)
   }
 
+  claim if result is :in_doubt(doubt) { is_first_doubt(doubt, facts, branches) }
+
   // A settled split is never in doubt. No plan has a branch that contradicts itself.
   claim if result is :in_doubt(_)
       and every branch in branches { is_consistent(branch.conditions) } {
@@ -199,6 +201,23 @@ pub spec fn is_true_of(doubt: Doubt, facts: [Fact], branches: [Branch]) -> Bool 
     :conflicting_successors(first, second) =>
       first != second and points_to(facts, branches, first) and points_to(facts, branches, second)
     :no_successor_fits => every branch in branches { rules_out(facts, branch) }
+  }
+}
+
+// A contradiction is given ahead of any other doubt, and a conflict ahead of missing facts.
+pub spec fn is_first_doubt(doubt: Doubt, facts: [Fact], branches: [Branch]) -> Bool {
+  match doubt {
+    :contradictory_facts(_) => true
+    :conflicting_successors(_, _) | :no_successor_fits => is_consistent(facts)
+    :missing_facts(_) => is_consistent(facts) and not has_conflict(facts, branches)
+  }
+}
+
+pub spec fn has_conflict(facts: [Fact], branches: [Branch]) -> Bool {
+  any one in branches {
+    any other in branches {
+      one.successor != other.successor and confirms(facts, one) and confirms(facts, other)
+    }
   }
 }
 

@@ -59,6 +59,13 @@ test "facts that fit two successors, or none, choose neither" {
   expect choose(channel, [no("in_store"), no("online")]) == :in_doubt(:no_successor_fits)
 }
 
+test "a contradiction is given ahead of a conflict, and a conflict ahead of missing facts" {
+  branches = channel + [Branch { conditions: [yes("by_phone")], successor: "C" }]
+  facts: List<Fact> = [yes("in_store"), yes("online")]
+  expect choose(branches, facts) == :in_doubt(:conflicting_successors("A", "B"))
+  expect choose(branches, facts + [no("online")]) == :in_doubt(:contradictory_facts(["online"]))
+}
+
 test "several branches may lead to one successor" {
   either = channel.map(branch => Branch { ..branch, successor: "A" })
   expect choose(either, [yes("online")]) == :chosen("A")
