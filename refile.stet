@@ -82,6 +82,9 @@ pub fn migrate(plan: Plan, cases: [Case], lookup: readonly fn(Str) -> Answer) ->
   claim every entry in result.review { has_true_reason(plan, entry) }
   claim every entry in result.review { has_no_earlier_reason(plan, entry) }
 
+  claim keeps_order(result.refiled.map(entry => entry.before), cases)
+  claim keeps_order(result.review.map(entry => entry.case), cases)
+
   // An id that's listed twice is never re-filed, since its rows could go to different codes.
   claim every entry in result.refiled { not is_repeated(cases, entry.before.id) }
   claim every entry in result.review {
@@ -185,6 +188,15 @@ fn file_under(book: Book, successor: Str, case: Case, take facts: List<Fact>) ->
 spec fn times_reported(report: Report, case: Case) -> Int {
   report.refiled.count(entry => entry.before == case)
     + report.review.count(entry => entry.case == case)
+}
+
+// Is true if crossing out some of the cases leaves just these.
+spec fn keeps_order(some_cases: [Case], cases: [Case]) -> Bool {
+  last = cases.last() else return some_cases.size == 0
+  earlier = cases[..cases.size - 1]
+
+  keeps_order(some_cases, earlier)
+    or (some_cases.last() == last and keeps_order(some_cases[..some_cases.size - 1], earlier))
 }
 
 spec fn is_repeated(cases: [Case], id: Str) -> Bool { cases.count(case => case.id == id) > 1 }
