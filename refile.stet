@@ -101,6 +101,15 @@ pub fn migrate(plan: Plan, cases: [Case], lookup: readonly fn(Str) -> Answer) ->
   claim every entry in result.refiled { entry.after.deadline >= entry.before.deadline }
   claim every entry in result.refiled { plans.lists(plan.new_book, entry.after.code) }
 
+  // A second run never re-files a case again, or says that its new code is at fault.
+  claim every entry in result.refiled {
+    entry.after.book == plan.new_book.name and entry.before.book != plan.new_book.name
+  }
+
+  claim every entry in result.review {
+    if entry.case.book == plan.new_book.name { entry.reason is :wrong_book | :duplicate_id }
+  }
+
   repeated = repeated_ids(cases)
   var report = Report { refiled: [], review: [], closed: [] }
   for case in cases {

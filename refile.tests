@@ -130,6 +130,12 @@ test "a second run doesn't re-file a case again, though its new code is also an 
     == Report { refiled: [], review: [Review { case, reason: :wrong_book }], closed: [] }
 }
 
+test "a second run doesn't call a re-filed case's code unknown" {
+  case = migrate(sample_plan(), [open_case("1", "41")], no_lookup).refiled[0].after
+  expect case.code == "A"
+  expect migrate(sample_plan(), [case], no_lookup).review == [Review { case, reason: :wrong_book }]
+}
+
 port Ledger {
   was_present(transaction: Str) readonly -> Bool
 }
