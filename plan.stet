@@ -52,6 +52,9 @@ pub fn Plan.new(take old_book: Book, take new_book: Book, take mapping: List<Rou
       and result.mapping == old mapping
   }
 
+  claim never panics
+  claim terminates
+
   // The name is what tells a case that's been re-filed from one that hasn't.
   if old_book.name == new_book.name { fail :same_book_name(old_book.name) }
   check_book(old_book)

@@ -34,6 +34,10 @@ pub fn migrate_with_any_lookup(plan: Plan, cases: [Case]) -> Report {
       }
   }
 
+  // refile.stet's `must` lines ask for these too, but --list-claims gives those no verdict.
+  claim never panics
+  claim terminates
+
   refile.migrate(plan, cases, transaction => AnyRecords.facts_of(transaction))
 }
 
