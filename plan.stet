@@ -46,6 +46,10 @@ pub type Plan {
 pub fn Plan.new(take old_book: Book, take new_book: Book, take mapping: List<Route>) -> Plan
     fails PlanError {
   claim succeeds == is_sound(old old_book, old new_book, old mapping)
+  claim if fails error {
+    is_real_mistake(error, old old_book, old new_book, old mapping)
+  }
+
   claim if succeeds {
     result.old_book == old old_book
       and result.new_book == old new_book
@@ -74,6 +78,9 @@ pub fn Book.code(self, id: Str) -> read Code? { @codes.first_where(code => code.
 
 fn check_book(book: Book) fails PlanError {
   claim succeeds == has_distinct_codes(book)
+  claim if fails error {
+    error is :code_listed_twice(name, id) and lists_twice(book, name, id)
+  }
 
   for at, code in book.codes {
     if book.codes[..at].any(earlier => earlier.id == code.id) {
@@ -84,6 +91,7 @@ fn check_book(book: Book) fails PlanError {
 
 fn check_route(route: Route, old_book: Book, new_book: Book) fails PlanError {
   claim succeeds == is_sound_route(route, old_book, new_book)
+  claim if fails error { is_mistake_in_route(error, route, old_book, new_book) }
 
   check_listed(old_book, route.old_code)
   match route.target {
@@ -136,4 +144,61 @@ spec fn is_sound(old_book: Book, new_book: Book, mapping: [Route]) -> Bool {
     and every i in 0..mapping.size {
       every j in 0..i { mapping[i].old_code != mapping[j].old_code }
     }
+}
+
+// The error is true of the book, the code and the fact that it names.
+spec fn is_real_mistake(
+  error: PlanError,
+  old_book: Book,
+  new_book: Book,
+  mapping: [Route],
+) -> Bool {
+  match error {
+    :same_book_name(name) => old_book.name == name and new_book.name == name
+    :code_listed_twice(name, id) =>
+      lists_twice(old_book, name, id) or lists_twice(new_book, name, id)
+    :code_mapped_twice(id) => any i in 0..mapping.size {
+      any j in 0..i { mapping[i].old_code == id and mapping[j].old_code == id }
+    }
+    else => any route in mapping { is_mistake_in_route(error, route, old_book, new_book) }
+  }
+}
+
+spec fn lists_twice(book: Book, name: Str, id: Str) -> Bool {
+  book.name == name and any i in 0..book.codes.size {
+    any j in 0..i { book.codes[i].id == id and book.codes[j].id == id }
+  }
+}
+
+spec fn is_mistake_in_route(
+  error: PlanError,
+  route: Route,
+  old_book: Book,
+  new_book: Book,
+) -> Bool {
+  match error {
+    :code_not_in_book(name, id) => (name == old_book.name
+        and id == route.old_code
+        and not lists(old_book, id))
+      or (name == new_book.name and has_successor(route, id) and not lists(new_book, id))
+    :empty_split(id) =>
+      id == route.old_code and route.target is :split(branches) and branches.size == 0
+    :default_branch(id) => id == route.old_code
+      and route.target is :split(branches)
+      and any branch in branches { branch.conditions.size == 0 }
+    :impossible_branch(id, fact) => id == route.old_code
+      and route.target is :split(branches)
+      and any branch in branches {
+        splits.states(branch.conditions, fact, true)
+          and splits.states(branch.conditions, fact, false)
+      }
+    :same_book_name(_) | :code_listed_twice(_, _) | :code_mapped_twice(_) => false
+  }
+}
+
+spec fn has_successor(route: Route, id: Str) -> Bool {
+  match route.target {
+    :single(successor) => successor == id
+    :split(branches) => any branch in branches { branch.successor == id }
+  }
 }

@@ -63,4 +63,21 @@ test "a split needs branches, each with conditions that can be met" {
   ]) fails :impossible_branch("30", "present")
 }
 
+test "the first mistake is given, reading the names, each book and then each route" {
+  old_book = book("old", ["30", "41"])
+  new_book = book("new", ["A"])
+  twice = book("old", ["30", "30"])
+  new_twice = book("new", ["A", "A"])
+  routes: List<Route> = [
+    Route { old_code: "30", target: :split([]) },
+    Route { old_code: "99", target: :single("Z") },
+  ]
+
+  expect Plan.new(twice, twice, routes) fails :same_book_name("old")
+  expect Plan.new(twice, new_twice, routes) fails :code_listed_twice("old", "30")
+  expect Plan.new(old_book, new_twice, routes) fails :code_listed_twice("new", "A")
+  expect Plan.new(old_book, new_book, routes) fails :empty_split("30")
+  expect Plan.new(old_book, new_book, routes.reversed()) fails :code_not_in_book("old", "99")
+}
+
 expect "{PlanError.code_not_in_book("new", "Z")}" == "the mapping names code Z, which isn't in new"
