@@ -80,4 +80,14 @@ test "the first mistake is given, reading the names, each book and then each rou
   expect Plan.new(old_book, new_book, routes.reversed()) fails :code_not_in_book("old", "99")
 }
 
-expect "{PlanError.code_not_in_book("new", "Z")}" == "the mapping names code Z, which isn't in new"
+fn message(error: PlanError) -> Text { "{error}" }
+
+test message {
+  :same_book_name("old")              => "both books are named old"
+  :code_listed_twice("old", "30")     => "old lists code 30 twice"
+  :code_not_in_book("new", "Z")       => "the mapping names code Z, which isn't in new"
+  :code_mapped_twice("30")            => "the mapping has two routes for code 30"
+  :empty_split("30")                  => "the split of code 30 has no branches"
+  :default_branch("30")               => "a branch of code 30 has no conditions, so it would be a guess"
+  :impossible_branch("30", "present") => "a branch of code 30 needs present to be true and false"
+}

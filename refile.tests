@@ -314,3 +314,18 @@ test "forty missing facts are all needed if one combination has no branch" {
   expect reasons(migrate_83(first_of_forty()[..40], :found([])))
     == ["missing facts: {names.join(", ")}"]
 }
+
+fn message(reason: Reason) -> Text { "{reason}" }
+
+test message {
+  :duplicate_id                                => "another case has the same id"
+  :wrong_book                                  => "it isn't filed in the old book"
+  :unknown_code                                => "its code isn't in the old book"
+  :unmapped_code                               => "its code has no successor"
+  :lookup_failed("down")                       => "the lookup failed: down"
+  :in_doubt(:contradictory_facts(["a", "b"]))  => "contradictory facts: a, b"
+  :in_doubt(:missing_facts(["a", "b"]))        => "missing facts: a, b"
+  :in_doubt(:conflicting_successors("A", "B")) => "the facts fit both A and B"
+  :in_doubt(:no_successor_fits)                => "the facts fit no successor"
+  :deadline_out_of_range("A")                  => "its deadline under A is after the year 9999"
+}
