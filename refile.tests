@@ -35,6 +35,14 @@ test "a re-filed case has the later deadline" {
   expect decide(sample_plan(), before, no_lookup) == :refiled(Refiled { before, after, facts: [] })
 }
 
+test "an old deadline is taken as it's given, however odd" {
+  // These are before 1970, before the case was opened, and long after the old book's window.
+  (opened_on, old_deadline, expected) =
+    each((-100, -55, -55), (100, 0, 130), (100, 2_932_896, 2_932_896))
+  case = Case { ..open_case("1", "41", Day(old_deadline)), opened_on: Day(opened_on) }
+  expect migrate(sample_plan(), [case], no_lookup).refiled[0].after.deadline == expected
+}
+
 test "a split case gets the code and the deadline that its own transaction's facts lead to" {
   before = open_case("1", "30")
   facts: List<Fact> = [no("present"), yes("arrived")]
@@ -162,6 +170,34 @@ test "rows that share an id go to review, and the others carry on" {
   report = migrate(sample_plan(), [first, open_case("2", "41"), second], no_lookup)
   expect report.refiled.map(entry => entry.after.id) == ["2"]
   expect report.review == [first, second].map(case => Review { case, reason: :duplicate_id })
+}
+
+test "case and spaces matter in ids, book names, codes and fact names" {
+  cases = [
+    open_case("a", "41"),
+    open_case("A", "41"),
+    open_case("a ", "41"),
+    Case { ..open_case("1", "41"), book: "Old" },
+    open_case("2", "41 "),
+    open_case("3", "30"),
+  ]
+
+  report = migrate(sample_plan(), cases, _ => :found([yes("Present"), no("Present ")]))
+  expect report.refiled.map(entry => entry.after.id) == ["a", "A", "a "]
+  expect report.review.map(entry => entry.reason)
+    == [:wrong_book, :unknown_code, :in_doubt(:missing_facts(["present", "arrived"]))]
+}
+
+test "cases that share a transaction are each decided on their own answer"
+    with Ledger = FakeLedger {} {
+  cases = ["1", "2"].map(id => Case { ..open_case(id, "30"), transaction: "t" })
+  Ledger.was_present.answer_next(false)
+  report = migrate(sample_plan(), cases, id => :found([
+    Fact { name: "present", value: Ledger.was_present(id) },
+  ]))
+
+  expect report.review.map(entry => (entry.case.id, entry.facts)) == [("1", [no("present")])]
+  expect report.refiled.map(entry => (entry.after.id, entry.facts)) == [("2", [yes("present")])]
 }
 
 test "a case that's listed as both open and closed isn't re-filed" {
