@@ -82,17 +82,25 @@ These hold for every plan and list of cases, whatever the lookup answers.
 
 - Each open case that you pass comes out exactly once, either re-filed or for review, and nothing else gets on those lists. An id that's listed twice is never re-filed.
 - A re-filed case is under a code of the new book that its route leads to. Its deadline is the later of its old one and that code's, and only its book, code and deadline change.
-- A split is resolved only from facts that were looked up for that case's transaction. They don't contradict each other, and no missing fact could have led to another successor, or to none.
+- Your lookup is called once for each open case that's under a split code of the old book and doesn't share its id, and about no other transaction. The `facts` on that case's entry are a whole answer that the lookup gave for its transaction. If the lookup failed or wasn't needed, there are none.
+- A split is resolved only from those facts. They don't contradict each other, and no missing fact could have led to another successor, or to none.
 - A case whose split is settled never goes to review for missing facts, or for any other `:in_doubt` reason.
-- A case goes to review unchanged, and only for a reason that's true.
-- Closed cases come out unchanged and in order.
-- `Plan.new` refuses the mistakes listed above, and nothing else.
-- A migration finishes without a panic, if your lookup does and there's enough memory.
+- A case goes to review unchanged, and only for a reason that's true. If several apply, it's the first in NOTES.md's list. A reason names every contradicted or missing fact, once each, and no others.
+- A second run never re-files a case again. It gives `:wrong_book`, or `:duplicate_id` if its id is listed twice.
+- Closed cases come out unchanged, and all three lists keep the order of yours.
+- `Plan.new` refuses the mistakes listed above, and nothing else. Its error is true of the book, code and fact that it names.
+- `Plan.new` finishes without a panic if there's enough memory. So does a migration, if your lookup does.
 
-These are only tested: the one-line function that calls your lookup and hands back its answer, how often it's called, the order of the re-filed and review lists, which reason or `PlanError` is given when several apply, that a reason names all the facts at fault, and the messages' wording.
+**Where the proofs stop.** They take your books, your cases and the lookup's answers as true, and end at the report, so saving it isn't covered. They're made for a stand-in lookup, in proved.stet, that may answer anything and differently each time. They assume the claims of Stet's standard library. No rule above rests on a check at run time, except that `Plan.new` checks your plan.
+
+**The compiler checks** that your lookup alters no records, and that a plan can't be changed, or made without `Plan.new`. test/misuse.sh tests that it refuses those.
+
+**These are only tested:** the order of the lookups, that cases which share a transaction each get the answer to their own call, the order of the names in a reason, which two codes a conflict names if there are more, which `PlanError` is given when several apply, and the wording of every message.
+
+`stet prove --list-claims` has two notes that aren't gaps. It calls the claims on `drop_wider` and `is_part_of` weak, because that shortcut only affects speed, and is only tested to take effect. And it leaves the three `must` lines to a release, though `stet prove` also fails on code that breaks one.
 
 ## Speed
 
-Speed is only tested. A million cases take about a second. If no branch fits outright and all those left lead to one successor, each case needs a search for a combination of facts that no branch fits. On splits of forty facts, that takes about 0.3 ms for a list of 41 branches, and 3 ms for a flowchart of 500.
+Speed isn't proved. test/forty_facts.stet has time limits, and test/large.stet runs a million cases, which take about a second. If no branch fits outright and all those left lead to one successor, each case needs a search for a combination of facts that no branch fits. On splits of forty facts, that takes about 0.3 ms for a list of 41 branches, and 3 ms for a flowchart of 500.
 
 No such search is quick on every split, and this one has no time limit, since giving up would send a settled case to review. The hardest split in test/forty_facts.stet is a puzzle of 160 interlocking branches, which takes about 2 s and 370 MB for one case. Larger puzzles can take much longer.
