@@ -106,7 +106,7 @@ fn main() -> u8 {
     Trial { name: "the same with a gap", rows: chain[..40], is_settled: false, cases: 100 },
     Trial { name: "distractions", rows: table_after_distractions(), is_settled: true, cases: 200 },
     Trial { name: "flowchart", rows: flowchart(edit rng), is_settled: true, cases: 20 },
-    Trial { name: "grid", rows: grid(), is_settled: true, cases: 1, limit: 5s },
+    Trial { name: "grid", rows: grid(), is_settled: true, cases: 30, limit: 5s },
   ]
 
   var failures = 0
