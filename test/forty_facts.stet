@@ -1,5 +1,5 @@
 // Times splits that ask about forty facts, in shapes that would each stall a simpler search. Every
-// branch leads to one successor and the lookup returns nothing, so only a gap can unsettle them.
+// branch leads to one successor, so only a gap can unsettle them.
 import random
 import refile { Book, Branch, Case, Code, Fact, Plan, Route }
 
@@ -29,6 +29,13 @@ fn table_after_distractions() -> List<Row> {
   pairs = List.filled_by(18, at => parity([2 * at + 1, 2 * at + 2], true)).flat_map(rows => rows)
   long = List.filled_by(30, row => List.filled_by(8, at => (row + 5 * at) % 36 + 1))
   pairs + long + every_way([37, 38, 39, 40])
+}
+
+// Draws this many of the forty facts, each of them true or false.
+fn draw_row(edit rng: random.Rng, size: Size) -> Row {
+  var numbers = List.filled_by(40, at => at + 1)
+  rng.shuffle(edit numbers)
+  numbers.first_items(size).map(n => if rng.below(2) == 0 { n } else { -n })
 }
 
 // A flowchart, whose next question depends on the answers so far.
@@ -63,11 +70,10 @@ fn shuffled(take rows: List<Row>, edit rng: random.Rng) -> List<Row> {
   mixed
 }
 
+fn fact_of(number: Int) -> Fact { Fact { name: "f{number.abs()}", value: number > 0 } }
+
 fn plan_of(rows: [Row]) -> Plan {
-  branches = rows.map(row => Branch {
-    conditions: row.map(n => Fact { name: "f{n.abs()}", value: n > 0 }),
-    successor: "10.4",
-  })
+  branches = rows.map(row => Branch { conditions: row.map(fact_of), successor: "10.4" })
 
   Plan.new(
     Book { name: "old", codes: [Code { id: "83", response_days: 30 }] },
@@ -76,13 +82,11 @@ fn plan_of(rows: [Row]) -> Plan {
   )
 }
 
-data Trial { name: Text, rows: List<Row>, is_settled: Bool, cases: Size, limit: Duration = 1s }
-
-fn passes(trial: Trial) -> Bool {
-  plan = plan_of(trial.rows)
-  cases = List.filled_by(trial.cases, at => Case {
+// Migrates a case for each answer, and returns how many were re-filed and how long that took.
+fn time_batch(plan: Plan, answers: [List<Fact>]) -> (Size, Duration) {
+  cases = List.filled_by(answers.size, at => Case {
     id: "case-{at}",
-    transaction: "sale-{at}",
+    transaction: "{at}",
     book: "old",
     code: "83",
     opened_on: 20_800,
@@ -91,11 +95,40 @@ fn passes(trial: Trial) -> Bool {
   })
 
   start = Clock.monotonic()
-  report = refile.migrate(plan, cases, _ => :found([]))
-  took = Clock.monotonic() - start
+  report =
+    refile.migrate(plan, cases, id => :found(answers[id.to_int() else panic("not an index")]))
+  (report.refiled.size, Clock.monotonic() - start)
+}
 
-  Console.print("{trial.name}: re-filed {report.refiled.size} of {cases.size} in {took}")
-  took < trial.limit and report.refiled.size == if trial.is_settled { cases.size } else { 0 }
+data Trial { name: Text, rows: List<Row>, is_settled: Bool, cases: Size, limit: Duration = 1s }
+
+// The lookup returns nothing here, which leaves the most to search.
+fn passes(trial: Trial) -> Bool {
+  (refiled, took) = time_batch(plan_of(trial.rows), List.filled(trial.cases, List<Fact>()))
+  Console.print("{trial.name}: re-filed {refiled} of {trial.cases} in {took}")
+  took < trial.limit and refiled == if trial.is_settled { trial.cases } else { 0 }
+}
+
+// Says the same of the split's facts, in another order, with repeats and with a fact of its own.
+fn reworded(facts: [Fact], edit rng: random.Rng) -> List<Fact> {
+  var answer = copy facts
+  answer.append(facts.filter(_ => rng.below(2) == 0))
+  answer.push(Fact { name: "note {rng.below(1_000_000)}", value: true })
+  rng.shuffle(edit answer)
+  answer
+}
+
+// However hard the split is, a batch takes little longer than one of each kind of transaction does.
+fn repeats_are_quick(trial: Trial, edit rng: random.Rng) -> Bool {
+  rounds = 150
+  plan = plan_of(trial.rows)
+  kinds = [0, 2, 5].map(size => draw_row(edit rng, size).map(fact_of))
+  answers = List.filled_by(rounds * kinds.size, at => reworded(kinds[at % kinds.size], edit rng))
+
+  (refiled_once, took_once) = time_batch(plan, kinds)
+  (refiled, took) = time_batch(plan, answers)
+  Console.print("{trial.name}: {kinds.size} kinds in {took_once}, and {rounds} of each in {took}")
+  took < took_once * 3 + 1s and refiled == rounds * refiled_once
 }
 
 fn main() -> u8 {
@@ -118,6 +151,8 @@ fn main() -> u8 {
     mixed = Trial { ..trial, name: "{trial.name}, shuffled", rows, limit: trial.limit * 5 }
     if not passes(mixed) { failures += 1 }
   }
+
+  failures += trials.count(trial => not repeats_are_quick(trial, edit rng))
 
   if failures == 0 { 0 } else { 1 }
 }
