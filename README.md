@@ -101,6 +101,6 @@ These hold for every plan and list of cases, whatever the lookup answers.
 
 ## Speed
 
-Speed isn't proved. test/forty_facts.stet has time limits, and test/large.stet runs a million cases, which take about a second. If no branch fits outright and all those left lead to one successor, each case needs a search for a combination of facts that no branch fits. On splits of forty facts, that takes about 0.3 ms for a list of 41 branches, and 3 ms for a flowchart of 500.
+Speed isn't proved. test/forty_facts.stet has time limits, and test/large.stet runs a million cases, which take about a second. If no branch fits outright and all those left lead to one successor, a case needs a search for a combination of facts that no branch fits. Within a batch, cases share one search if the lookup says the same of the facts that their split asks about. On splits of forty facts, that takes about 0.3 ms for a list of 41 branches, and 3 ms for a flowchart of 500.
 
-No such search is quick on every split, and this one has no time limit, since giving up would send a settled case to review. The hardest split in test/forty_facts.stet is a puzzle of 160 interlocking branches, which takes about 2 s and 370 MB for one case. Larger puzzles can take much longer.
+No such search is quick on every split, and this one has no time limit, since giving up would send a settled case to review. The hardest split in test/forty_facts.stet is a puzzle of 160 interlocking branches, which takes about 2 s and 370 MB for one search. Larger puzzles can take much longer.

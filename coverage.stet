@@ -8,12 +8,43 @@ import ./splits { Branch, Fact, Truth, agrees }
 type Row = List<Fact>
 type Table = List<Row>
 
+// Remembers what each search found, by its split and its facts, so that a batch never repeats one.
+pub type Searches { answers: Map<List<Branch>, Map<List<Fact>, Bool>> }
+  claim every branches, by_facts in @answers {
+    every facts, must_fit in by_facts { must_fit == splits.leaves_no_gap(facts, branches) }
+  }
+
+pub fn Searches.new() -> Searches { Searches { answers: Map() } }
+
 // Returns true if some branch fits, however the facts that aren't given turn out.
-pub fn some_branch_must_fit(branches: [Branch], facts: [Fact]) -> Bool {
+pub fn Searches.some_branch_must_fit(edit self, branches: [Branch], facts: [Fact]) -> Bool {
   proved require splits.is_consistent(facts)
   claim result == splits.leaves_no_gap(facts, branches)
 
-  has_no_gap(supposing(branches.map(branch => branch.conditions), facts))
+  asked = facts_asked(branches, facts)
+  proof only_asked_facts_matter(asked, facts, branches)
+  edit by_facts = @answers.get_or_insert(branches, Map())
+  if by_facts.get(asked) is some(known) { return known }
+
+  must_fit = has_no_gap(supposing(branches.map(branch => branch.conditions), asked))
+  by_facts[asked] = must_fit
+  must_fit
+}
+
+// Returns the facts that the branches ask about, once each and in order of name. So two answers
+// that say the same of those facts give the same list.
+fn facts_asked(branches: [Branch], facts: [Fact]) -> List<Fact> {
+  claim is_asked_part(result, facts, branches)
+
+  var asked = List<Fact>()
+  for fact in facts {
+    if branches.any(branch => branch.conditions.any(condition => condition.name == fact.name)) {
+      asked.push_unique(fact)
+    }
+  }
+
+  asked.sort_by(fact => fact.name[..])
+  asked
 }
 
 // Supposes one fact at a time, both ways, until a row fits or none is left. No method is quick

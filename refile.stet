@@ -7,6 +7,7 @@ must not panic
 must terminate
 
 import time
+import ./coverage { Searches }
 import ./plan as plans
 import ./splits
 
@@ -111,12 +112,13 @@ pub fn migrate(plan: Plan, cases: [Case], lookup: readonly fn(Str) -> Answer) ->
   }
 
   repeated = repeated_ids(cases)
+  var searches = Searches.new()
   var report = Report { refiled: [], review: [], closed: [] }
   for case in cases {
     match case.status {
       :closed => report.closed.push(case)
       :open if repeated.has(case.id) => report.review.push(Review { case, reason: :duplicate_id })
-      :open => match take decide(plan, case, lookup) {
+      :open => match take decide(plan, case, lookup, edit searches) {
         :refiled(entry) => report.refiled.push(entry)
         :review(entry) => report.review.push(entry)
       }
@@ -145,7 +147,12 @@ fn repeated_ids(cases: [Case]) -> Set<Text> {
 
 type Outcome = refiled(Refiled) | review(Review)
 
-fn decide(plan: Plan, case: Case, lookup: readonly fn(Str) -> Answer) -> Outcome {
+fn decide(
+  plan: Plan,
+  case: Case,
+  lookup: readonly fn(Str) -> Answer,
+  edit searches: Searches,
+) -> Outcome {
   claim match result {
     :refiled(entry) => entry.before == case and is_refiled_rightly(plan, entry)
     :review(entry) => entry.case == case and has_true_reason(plan, entry)
@@ -170,7 +177,7 @@ fn decide(plan: Plan, case: Case, lookup: readonly fn(Str) -> Answer) -> Outcome
     :single(successor) => file_under(plan.new_book, successor, case, [])
     :split(branches) => match ask(case.transaction, lookup) {
       :unavailable(why) => :review(Review { case, reason: :lookup_failed(why) })
-      :found(facts) => match splits.choose(branches, facts) {
+      :found(facts) => match splits.choose(branches, facts, edit searches) {
         :chosen(successor) => file_under(plan.new_book, successor, case, facts)
         :in_doubt(doubt) => :review(Review { case, reason: :in_doubt(doubt), facts })
       }

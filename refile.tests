@@ -28,11 +28,17 @@ fn open_case(id: Str, code: Str, deadline: Day = 110) -> Case {
 
 fn no_lookup(transaction: Str) -> Answer { panic("{transaction} shouldn't be looked up") }
 
+fn decide_afresh(plan: Plan, case: Case, lookup: readonly fn(Str) -> Answer) -> Outcome {
+  var searches = Searches.new()
+  decide(plan, case, lookup, edit searches)
+}
+
 test "a re-filed case has the later deadline" {
   (old_deadline, expected) = each((90, 130), (129, 130), (130, 130), (131, 131))
   before = open_case("1", "41", Day(old_deadline))
   after = Case { ..before, book: "new", code: "A", deadline: Day(expected) }
-  expect decide(sample_plan(), before, no_lookup) == :refiled(Refiled { before, after, facts: [] })
+  expect decide_afresh(sample_plan(), before, no_lookup)
+    == :refiled(Refiled { before, after, facts: [] })
 }
 
 test "an old deadline is taken as it's given, however odd" {
@@ -47,7 +53,7 @@ test "a split case gets the code and the deadline that its own transaction's fac
   before = open_case("1", "30")
   facts: List<Fact> = [no("present"), yes("arrived")]
   after = Case { ..before, book: "new", code: "B", deadline: 120 }
-  outcome = decide(sample_plan(), before, id => :found(if id == "t-1" { facts } else { [] }))
+  outcome = decide_afresh(sample_plan(), before, id => :found(if id == "t-1" { facts } else { [] }))
   expect outcome == :refiled(Refiled { before, after, facts })
 }
 
@@ -58,7 +64,7 @@ test "a case that the plan doesn't cover goes to review" {
     (open_case("1", "99"), Reason.unmapped_code),
   )
 
-  expect decide(sample_plan(), case, no_lookup) == :review(Review { case, reason })
+  expect decide_afresh(sample_plan(), case, no_lookup) == :review(Review { case, reason })
 }
 
 test "the wrong book is the reason, whatever the code, unless the id is a duplicate too" {
@@ -79,7 +85,7 @@ test "a split case goes to review if its facts are missing, contradictory or una
     (Answer.unavailable("down"), Review { case, reason: :lookup_failed("down") }),
   )
 
-  expect decide(sample_plan(), case, _ => answer) == :review(entry)
+  expect decide_afresh(sample_plan(), case, _ => answer) == :review(entry)
 }
 
 test "a long answer is kept whole, so its last fact can contradict its first" {
@@ -87,24 +93,25 @@ test "a long answer is kept whole, so its last fact can contradict its first" {
   count = each(3, 1000)
   facts = [yes("present")] + List.filled_by(count, at => yes("note {at}")) + [no("present")]
   reason = Reason.in_doubt(:contradictory_facts(["present"]))
-  expect decide(sample_plan(), case, _ => :found(facts)) == :review(Review { case, reason, facts })
+  expect decide_afresh(sample_plan(), case, _ => :found(facts))
+    == :review(Review { case, reason, facts })
 }
 
 test "a deadline may be the calendar's last day, but no later" {
   last_day = time.Date { year: 9999, month: 12, day: 31 }.day_number()
   just_fits = Case { ..open_case("1", "41"), opened_on: last_day - 30 }
-  expect decide(sample_plan(), just_fits, no_lookup) is :refiled(entry)
+  expect decide_afresh(sample_plan(), just_fits, no_lookup) is :refiled(entry)
     and entry.after.deadline == last_day
 
   case = Case { ..just_fits, opened_on: last_day - 29 }
-  expect decide(sample_plan(), case, no_lookup)
+  expect decide_afresh(sample_plan(), case, no_lookup)
     == :review(Review { case, reason: :deadline_out_of_range("A") })
 }
 
 test "a split case whose deadline is out of range keeps its facts for the reviewer" {
   case = Case { ..open_case("1", "30"), opened_on: 2_932_896 }
   facts: List<Fact> = [no("present"), yes("arrived")]
-  expect decide(sample_plan(), case, _ => :found(facts))
+  expect decide_afresh(sample_plan(), case, _ => :found(facts))
     == :review(Review { case, reason: :deadline_out_of_range("B"), facts })
 }
 

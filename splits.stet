@@ -2,7 +2,7 @@
 
 part proofs/splits
 
-import ./coverage
+import ./coverage { Searches }
 
 // A yes-or-no statement about a transaction, such as that "card_present" is false. A fact that
 // isn't stated is unknown, and is never taken to be false.
@@ -33,7 +33,7 @@ pub type Choice = chosen(Text) | in_doubt(Doubt)
 
 // Chooses a successor only if the facts rule out every branch that leads elsewhere, and one of its
 // own fits however the missing facts turn out. So the order of the branches never decides.
-pub fn choose(branches: [Branch], facts: [Fact]) -> Choice {
+pub fn choose(branches: [Branch], facts: [Fact], edit searches: Searches) -> Choice {
   claim match result {
     :chosen(successor) => settles(facts, branches, successor)
     :in_doubt(doubt) => is_true_of(doubt, facts, branches)
@@ -57,7 +57,7 @@ pub fn choose(branches: [Branch], facts: [Fact]) -> Choice {
 
     // No branch fits yet, but several may cover every way that the missing facts could turn out.
     if not has_open_rival(branches, facts, open.successor)
-        and coverage.some_branch_must_fit(branches, facts) {
+        and searches.some_branch_must_fit(branches, facts) {
       return :chosen(open.successor)
     }
 
@@ -222,18 +222,20 @@ pub spec fn has_conflict(facts: [Fact], branches: [Branch]) -> Bool {
 }
 
 // A choice is never one that fuller records would have made differently, as a guess could be.
-pub proof fn more_facts_never_change_the_successor(
+// This is only here to be proved. It isn't a lemma, since a claim can't edit a Searches.
+pub fn more_facts_never_change_the_successor(
   branches: [Branch],
   some_facts: [Fact],
   more_facts: [Fact],
-) {
-  require every fact in some_facts { more_facts.has(fact) }
+  edit searches: Searches,
+) -> ProofOnly<Bool> {
+  proved require every fact in some_facts { more_facts.has(fact) }
+  claim result
 
-  claim if choose(branches, some_facts) is :chosen(successor) {
-    choose(branches, more_facts) == :chosen(successor) or not is_consistent(more_facts)
-  }
+  first = choose(branches, some_facts, edit searches)
+  second = choose(branches, more_facts, edit searches)
 
-  open_branches_decide(more_facts, branches)
+  proof open_branches_decide(more_facts, branches)
   prove every truth: Truth {
     if agrees(truth, more_facts) { agrees(truth, some_facts) }
   }
@@ -242,12 +244,14 @@ pub proof fn more_facts_never_change_the_successor(
     if rules_out(some_facts, branch) { rules_out(more_facts, branch) }
   }
 
-  if choose(branches, some_facts) is :chosen(successor) and is_consistent(more_facts) {
-    prove leaves_no_gap(more_facts, branches)
+  if first is :chosen(successor) {
+    prove if is_consistent(more_facts) { leaves_no_gap(more_facts, branches) }
     prove every branch in branches {
       branch.successor == successor or rules_out(some_facts, branch)
     }
 
     prove not has_open_rival(branches, more_facts, successor)
   }
+
+  proof_only(if first is :chosen(_) { second == first or not is_consistent(more_facts) })
 }

@@ -3,6 +3,11 @@ import random
 fn yes(name: Str) -> Fact { Fact { name, value: true } }
 fn no(name: Str) -> Fact { Fact { name, value: false } }
 
+fn choose_afresh(branches: [Branch], facts: [Fact]) -> Choice {
+  var searches = Searches.new()
+  choose(branches, facts, edit searches)
+}
+
 const delivery: List<Branch> = [
   Branch { conditions: [yes("present")], successor: "A" },
   Branch { conditions: [no("present"), yes("arrived")], successor: "B" },
@@ -16,60 +21,61 @@ const channel: List<Branch> = [
 ]
 
 test "the facts choose the successor" {
-  expect choose(delivery, [no("present"), yes("arrived")]) == :chosen("B")
-  expect choose(delivery, [no("arrived"), no("present")]) == :chosen("C")
+  expect choose_afresh(delivery, [no("present"), yes("arrived")]) == :chosen("B")
+  expect choose_afresh(delivery, [no("arrived"), no("present")]) == :chosen("C")
 }
 
 test "a fact that can't change the successor isn't needed" {
-  expect choose(delivery, [yes("present")]) == :chosen("A")
+  expect choose_afresh(delivery, [yes("present")]) == :chosen("A")
 }
 
 test "repeated and unrelated facts do no harm" {
-  expect choose(delivery, [yes("present"), yes("gift"), yes("present")]) == :chosen("A")
+  expect choose_afresh(delivery, [yes("present"), yes("gift"), yes("present")]) == :chosen("A")
 }
 
 test "missing facts are named, and never taken to be false" {
-  expect choose(delivery, []) == :in_doubt(:missing_facts(["present", "arrived"]))
-  expect choose(delivery, [no("present")]) == :in_doubt(:missing_facts(["arrived"]))
+  expect choose_afresh(delivery, []) == :in_doubt(:missing_facts(["present", "arrived"]))
+  expect choose_afresh(delivery, [no("present")]) == :in_doubt(:missing_facts(["arrived"]))
 }
 
 test "the only branch that's left still has to be confirmed" {
-  expect choose(channel, [no("in_store")]) == :in_doubt(:missing_facts(["online"]))
+  expect choose_afresh(channel, [no("in_store")]) == :in_doubt(:missing_facts(["online"]))
 }
 
 test "a branch that fits doesn't win while a rival is still open" {
-  expect choose(channel, [yes("in_store")]) == :in_doubt(:missing_facts(["online"]))
-  expect choose(channel, [yes("in_store"), no("online")]) == :chosen("A")
+  expect choose_afresh(channel, [yes("in_store")]) == :in_doubt(:missing_facts(["online"]))
+  expect choose_afresh(channel, [yes("in_store"), no("online")]) == :chosen("A")
 }
 
 test "a fact that's reported both ways is a contradiction, even if no branch asks for it" {
   name = each("present", "gift")
-  expect choose(delivery, [yes("present"), yes(name), no(name)])
+  expect choose_afresh(delivery, [yes("present"), yes(name), no(name)])
     == :in_doubt(:contradictory_facts([name]))
 }
 
 test "every contradicted fact is named, once" {
   facts = [yes("gift"), yes("present"), yes("arrived"), no("present"), no("gift"), yes("gift")]
-  expect choose(delivery, facts) == :in_doubt(:contradictory_facts(["gift", "present"]))
+  expect choose_afresh(delivery, facts) == :in_doubt(:contradictory_facts(["gift", "present"]))
 }
 
 test "facts that fit two successors, or none, choose neither" {
-  expect choose(channel, [yes("in_store"), yes("online")])
+  expect choose_afresh(channel, [yes("in_store"), yes("online")])
     == :in_doubt(:conflicting_successors("A", "B"))
-  expect choose(channel, [no("in_store"), no("online")]) == :in_doubt(:no_successor_fits)
+  expect choose_afresh(channel, [no("in_store"), no("online")]) == :in_doubt(:no_successor_fits)
 }
 
 test "a contradiction is given ahead of a conflict, and a conflict ahead of missing facts" {
   branches = channel + [Branch { conditions: [yes("by_phone")], successor: "C" }]
   facts: List<Fact> = [yes("in_store"), yes("online")]
-  expect choose(branches, facts) == :in_doubt(:conflicting_successors("A", "B"))
-  expect choose(branches, facts + [no("online")]) == :in_doubt(:contradictory_facts(["online"]))
+  expect choose_afresh(branches, facts) == :in_doubt(:conflicting_successors("A", "B"))
+  expect choose_afresh(branches, facts + [no("online")])
+    == :in_doubt(:contradictory_facts(["online"]))
 }
 
 test "several branches may lead to one successor" {
   either = channel.map(branch => Branch { ..branch, successor: "A" })
-  expect choose(either, [yes("online")]) == :chosen("A")
-  expect choose(either, [yes("online"), yes("in_store")]) == :chosen("A")
+  expect choose_afresh(either, [yes("online")]) == :chosen("A")
+  expect choose_afresh(either, [yes("online"), yes("in_store")]) == :chosen("A")
 }
 
 // There are few names, so that generated facts and conditions often meet.
@@ -82,8 +88,8 @@ fn facts_from(pairs: [(Name, Bool)]) -> List<Fact> {
 test "order never decides" (rows: List<(List<(Name, Bool)>, Name)>, known: List<(Name, Bool)>) {
   branches = rows.map(((pairs, to)) => Branch { conditions: facts_from(pairs), successor: to.name })
   facts = facts_from(known)
-  backward = choose(branches.reversed(), facts.reversed())
-  match choose(branches, facts) {
+  backward = choose_afresh(branches.reversed(), facts.reversed())
+  match choose_afresh(branches, facts) {
     :chosen(successor) => expect backward == :chosen(successor)
     :in_doubt(_) => expect backward is :in_doubt(_)
   }
@@ -155,6 +161,22 @@ test "a split comes out as it does when every combination is tried" (seed: u64) 
 
     count = rng.below(4)
     facts = draw_facts(edit rng, count)
-    expect choose(branches, facts) == choose_slowly(branches, facts)
+    expect choose_afresh(branches, facts) == choose_slowly(branches, facts)
+  }
+}
+
+// Few facts and short splits, so that the same facts keep coming up for different splits.
+test "a remembered search never answers for another split or other facts" (seed: u64) {
+  var rng = random.new(seed), searches = Searches.new()
+  splits = List.filled_by(3, _ => List.filled_by(4 + rng.below(8), _ => Branch {
+    conditions: draw_facts(edit rng, 2),
+    successor: "A",
+  }))
+
+  for at in 0..60 {
+    branches = splits[at % splits.size]
+    count = rng.below(3)
+    facts = draw_facts(edit rng, count)
+    expect choose(branches, facts, edit searches) == choose_slowly(branches, facts)
   }
 }

@@ -73,3 +73,32 @@ proof fn covered_without(rows: [Row], facts: [Fact]) {
       and if has_fit(rows, splits.corrected(truth, facts)) { has_fit(rows, truth) }
   }
 }
+
+spec fn asks_about(branches: [Branch], name: Str) -> Bool {
+  any branch in branches {
+    any condition in branch.conditions { condition.name == name }
+  }
+}
+
+spec fn is_asked_part(asked: [Fact], facts: [Fact], branches: [Branch]) -> Bool {
+  (every fact in asked { facts.has(fact) })
+    and every fact in facts { asked.has(fact) or not asks_about(branches, fact.name) }
+}
+
+proof fn only_asked_facts_matter(asked: [Fact], facts: [Fact], branches: [Branch]) {
+  require splits.is_consistent(facts), is_asked_part(asked, facts, branches)
+  claim splits.is_consistent(asked)
+  claim splits.leaves_no_gap(asked, branches) == splits.leaves_no_gap(facts, branches)
+
+  prove every truth: Truth {
+    if agrees(truth, facts) { agrees(truth, asked) }
+  }
+
+  prove every truth: Truth {
+    agrees(splits.corrected(truth, facts), facts) and every branch in branches {
+      if agrees(truth, asked) and agrees(splits.corrected(truth, facts), branch.conditions) {
+        agrees(truth, branch.conditions)
+      }
+    }
+  }
+}

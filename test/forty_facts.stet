@@ -100,13 +100,29 @@ fn time_batch(plan: Plan, answers: [List<Fact>]) -> (Size, Duration) {
   (report.refiled.size, Clock.monotonic() - start)
 }
 
-data Trial { name: Text, rows: List<Row>, is_settled: Bool, cases: Size, limit: Duration = 1s }
+// A batch of these cases needs just one search, so a quick one is timed over many batches.
+data Trial {
+  name: Text,
+  rows: List<Row>,
+  is_settled: Bool,
+  batches: Size = 1,
+  cases: Size = 1,
+  limit: Duration = 1s,
+}
 
 // The lookup returns nothing here, which leaves the most to search.
 fn passes(trial: Trial) -> Bool {
-  (refiled, took) = time_batch(plan_of(trial.rows), List.filled(trial.cases, List<Fact>()))
-  Console.print("{trial.name}: re-filed {refiled} of {trial.cases} in {took}")
-  took < trial.limit and refiled == if trial.is_settled { trial.cases } else { 0 }
+  plan = plan_of(trial.rows)
+  var refiled = 0, took = 0s
+  for _ in 0..trial.batches {
+    (count, time) = time_batch(plan, List.filled(trial.cases, List<Fact>()))
+    refiled += count
+    took += time
+  }
+
+  total = trial.batches * trial.cases
+  Console.print("{trial.name}: re-filed {refiled} of {total} in {took}")
+  took < trial.limit and refiled == if trial.is_settled { total } else { 0 }
 }
 
 // Says the same of the split's facts, in another order, with repeats and with a fact of its own.
@@ -135,10 +151,15 @@ fn main() -> u8 {
   var rng = random.new(1)
   chain = first_that_is_true()
   trials = [
-    Trial { name: "first that's true", rows: chain, is_settled: true, cases: 100 },
-    Trial { name: "the same with a gap", rows: chain[..40], is_settled: false, cases: 100 },
-    Trial { name: "distractions", rows: table_after_distractions(), is_settled: true, cases: 200 },
-    Trial { name: "flowchart", rows: flowchart(edit rng), is_settled: true, cases: 20 },
+    Trial { name: "first that's true", rows: chain, is_settled: true, batches: 100 },
+    Trial { name: "the same with a gap", rows: chain[..40], is_settled: false, batches: 100 },
+    Trial {
+      name: "distractions",
+      rows: table_after_distractions(),
+      is_settled: true,
+      batches: 200,
+    },
+    Trial { name: "flowchart", rows: flowchart(edit rng), is_settled: true, batches: 20 },
     Trial { name: "grid", rows: grid(), is_settled: true, cases: 30, limit: 5s },
   ]
 
