@@ -63,6 +63,11 @@ fn grid() -> List<Row> {
     .flat_map(rows => rows)
 }
 
+// The table covers everything, so the shorter rows only repeat what it says.
+fn table_with_spare_rows(edit rng: random.Rng) -> List<Row> {
+  every_way([1, 2, 3, 4, 5, 6, 7, 8]) + List.filled_by(100, _ => draw_row(edit rng, 4))
+}
+
 fn shuffled(take rows: List<Row>, edit rng: random.Rng) -> List<Row> {
   var mixed = rows
   for edit row in mixed { rng.shuffle(edit row) }
@@ -161,6 +166,12 @@ fn main() -> u8 {
     },
     Trial { name: "flowchart", rows: flowchart(edit rng), is_settled: true, batches: 20 },
     Trial { name: "grid", rows: grid(), is_settled: true, cases: 30, limit: 5s },
+    Trial {
+      name: "spare rows",
+      rows: table_with_spare_rows(edit rng),
+      is_settled: true,
+      batches: 5,
+    },
   ]
 
   var failures = 0
