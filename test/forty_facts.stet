@@ -152,6 +152,29 @@ fn repeats_are_quick(trial: Trial, edit rng: random.Rng) -> Bool {
   took < took_once * 3 + 1s and refiled == rounds * refiled_once
 }
 
+// A split that a few questions settle stays quick when this many spare rows are added to it.
+fn with_spare_rows(name: Str, core: [Row], count: Size, size: Size, edit rng: random.Rng) -> Trial {
+  rows = shuffled(core + List.filled_by(count, _ => draw_row(edit rng, size)), edit rng)
+  Trial { name: "{name} and {count} spare rows of {size}", rows, is_settled: true }
+}
+
+// Spare rows may be shorter than the ones that matter, or may far outnumber them.
+fn draw_spare_row_trials(edit rng: random.Rng) -> List<Trial> {
+  var trials = List<Trial>()
+  for size in 2..=6 {
+    for facts in [3, 6, 8] {
+      table = every_way(draw_row(edit rng, facts))
+      count = if facts < size { 900 } else { 50 + rng.below(100) }
+      trials.push(with_spare_rows("a table of {facts}", table, count, size, edit rng))
+    }
+
+    chart = flowchart(edit rng)
+    trials.push(with_spare_rows("a flowchart", chart, 100, size, edit rng))
+  }
+
+  trials
+}
+
 fn main() -> u8 {
   var rng = random.new(1)
   chain = first_that_is_true()
@@ -185,6 +208,7 @@ fn main() -> u8 {
   }
 
   failures += trials.count(trial => not repeats_are_quick(trial, edit rng))
+  failures += draw_spare_row_trials(edit rng).count(trial => not passes(trial))
 
   if failures == 0 { 0 } else { 1 }
 }
