@@ -66,14 +66,15 @@ fn has_no_gap(take whole: Table) -> Bool {
 
     proof ends_of_the_search(rows)
     shortest = rows.min_by(row => row.size) else return false
-    fact = shortest.max_by(condition => times_asked(rows, condition.name)) else continue
+    if shortest.is_empty() { continue }
 
     // Different paths often leave the same rows. Only those where the search forks are kept.
     if shortest.size > 1 and not seen.add(rows) { continue }
 
     drop_wider(edit pending, rows)
 
-    // The side that rules out the shortest row is likelier to have a gap, so it's tried first.
+    // The side that rules out the fact's row is likelier to have a gap, so it's tried first.
+    fact = if shortest.size == 1 { shortest[0] } else { best_question(rows) }
     denial = Fact { ..fact, value: not fact.value }
     proof both_ways(rows, fact, denial)
     if_so = supposing(rows, [fact])
@@ -116,8 +117,45 @@ fn supposing(rows: [Row], facts: [Fact]) -> Table {
   left
 }
 
-fn times_asked(rows: [Row], name: Str) -> Int {
-  rows.count(row => row.any(condition => condition.name == name))
+// Picks the condition to fork on. A table or a flowchart that leaves no gap starts with a fact
+// whose share is at least 1, so those come first. Among them it takes the shortest row, since going
+// by share alone would pass over a small table for a large tangle.
+fn best_question(rows: [Row]) -> Fact {
+  proved require any row in rows { row.size > 0 }
+  claim any row in rows { row.has(result) }
+
+  shares = shares_of(rows)
+  var best: Fact? = none, best_rank = (0.0, 0, 0.0)
+  for at, row in rows {
+    invariant best is not none or every earlier in rows[..at] { earlier.size == 0 }
+
+    for condition in row {
+      share = shares[condition.name]
+      rank = (min(share, 1.0), -row.size, share)
+      if best is none or rank > best_rank {
+        best = condition
+        best_rank = rank
+      }
+    }
+  }
+
+  best else panic("some row has a condition")
+}
+
+// A row fits one in 2^size of the ways that the facts could turn out. A fact's share is the sum of
+// those fractions, over the rows that ask about it.
+fn shares_of(rows: [Row]) -> Map<Str, F64> {
+  claim every row in rows {
+    every condition in row { result.has(condition.name) }
+  }
+
+  var shares = Map<Str, F64>()
+  for row in rows {
+    share = 0.5.powi(row.size)
+    for condition in row { shares.get_or_insert(condition.name, 0.0) += share }
+  }
+
+  shares
 }
 
 // Drops the next tables while they have all of these rows, and so can only have a gap if these do.

@@ -31,6 +31,12 @@ fn table_after_distractions() -> List<Row> {
   pairs + long + every_way([37, 38, 39, 40])
 }
 
+// The same, but each fact is tied to two others, so they're asked about ahead of the table's.
+fn table_after_triples() -> List<Row> {
+  ties = List.filled_by(36, at => parity([at + 1, at - at % 3 + (at + 1) % 3 + 1], false))
+  ties.flat_map(rows => rows) + table_after_distractions().filter(row => row.size > 2)
+}
+
 // Draws this many of the forty facts, each of them true or false.
 fn draw_row(edit rng: random.Rng, size: Size) -> Row {
   var numbers = List.filled_by(40, at => at + 1)
@@ -66,6 +72,12 @@ fn grid() -> List<Row> {
 // The table covers everything, so the shorter rows only repeat what it says.
 fn table_with_spare_rows(edit rng: random.Rng) -> List<Row> {
   every_way([1, 2, 3, 4, 5, 6, 7, 8]) + List.filled_by(100, _ => draw_row(edit rng, 4))
+}
+
+// Three questions settle this, though the other facts come up far more.
+fn table_beside_a_tangle(edit rng: random.Rng) -> List<Row> {
+  tangle = List.filled_by(1300, _ => draw_row(edit rng, 5))
+  tangle.filter(row => row.all(n => n.abs() > 3)) + every_way([1, 2, 3])
 }
 
 fn shuffled(take rows: List<Row>, edit rng: random.Rng) -> List<Row> {
@@ -210,5 +222,12 @@ fn main() -> u8 {
   failures += trials.count(trial => not repeats_are_quick(trial, edit rng))
   failures += draw_spare_row_trials(edit rng).count(trial => not passes(trial))
 
+  // Each of these has rows that could draw the search away from the table that settles it.
+  decoys = [
+    Trial { name: "triples", rows: table_after_triples(), is_settled: true, batches: 300 },
+    Trial { name: "tangle", rows: table_beside_a_tangle(edit rng), is_settled: true, batches: 20 },
+  ]
+
+  failures += decoys.count(trial => not passes(trial))
   if failures == 0 { 0 } else { 1 }
 }
