@@ -235,11 +235,6 @@ pub fn more_facts_never_change_the_successor(
   first = choose(branches, some_facts, edit searches)
   second = choose(branches, more_facts, edit searches)
 
-  proof open_branches_decide(more_facts, branches)
-  prove every truth: Truth {
-    if agrees(truth, more_facts) { agrees(truth, some_facts) }
-  }
-
   prove every branch in branches {
     if rules_out(some_facts, branch) { rules_out(more_facts, branch) }
   }

@@ -85,14 +85,11 @@ spec fn is_asked_part(asked: [Fact], facts: [Fact], branches: [Branch]) -> Bool 
     and every fact in facts { asked.has(fact) or not asks_about(branches, fact.name) }
 }
 
+// A gap stays a gap when it's corrected to agree with facts that no branch asks about.
 proof fn only_asked_facts_matter(asked: [Fact], facts: [Fact], branches: [Branch]) {
   require splits.is_consistent(facts), is_asked_part(asked, facts, branches)
   claim splits.is_consistent(asked)
   claim splits.leaves_no_gap(asked, branches) == splits.leaves_no_gap(facts, branches)
-
-  prove every truth: Truth {
-    if agrees(truth, facts) { agrees(truth, asked) }
-  }
 
   prove every truth: Truth {
     agrees(splits.corrected(truth, facts), facts) and every branch in branches {
