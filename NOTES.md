@@ -1,7 +1,11 @@
 # Notes
 
 ## Open questions
-- **What should happen if a split is too tangled to decide quickly?** No known method is quick on every split, so rule 8 can clash with not holding up a batch. Here rule 8 wins, and the search always runs to its end. README.md has the times.
+- **What should happen if a split is too tangled to decide quickly?** No known method is quick on every split, so rule 8 can clash with not holding up a batch. Here rule 8 wins, and the search always runs to its end. README.md has the times. Cases with the same facts share a search, but 200 cases with a few random facts each took 20 s on its puzzle. The alternative is a limit, with a new reason for review.
+- **Should `Plan.new` refuse two branches that have the same conditions and different successors?** It accepts them, so a case may go to review for a missing fact, and come back as a conflict once that's found. Refusing them would show the mistake sooner, but would stop the whole migration.
+- **Should a case that's already in the new book go to review?** It does, as `:wrong_book`, since the spec allows an open case just two outcomes. So a second run puts all that the first re-filed on the review list. The alternative is to pass them through, like closed cases.
+- **Does the lookup need to call a web API?** It can't, since Stet doesn't count even a GET as read-only, so remote records have to be fetched first. Allowing it would give up the compiler's check of rule 6.
+- **Should the report have a JSON form?** It has none, and a caller can't give `Reason` one, so they have to copy the review list into their own types to save it. Adding one would fix a format that we'd then have to keep.
 
 ## Rules that must always hold
 1. Every open case comes out exactly once: re-filed under one successor code, or on the review list with its reason.

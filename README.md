@@ -61,7 +61,7 @@ demo/main.stet is a longer example, with calendar dates.
 - **Days** count from January 1, 1970, as `time.Date.day_number()` returns them. A code's own deadline is `opened_on + response_days`.
 - **Facts** are true or false, and one that the lookup leaves out is unknown. A branch fits if all of its conditions hold.
 - **A split is settled** when the returned facts don't contradict each other and, however the others turned out, at least one branch would fit and all that fit would lead to the same successor. Only then is its case re-filed. So you can enter a table with a row for each combination, and needn't merge its rows.
-- **The lookup** is called once for each open case that needs its split resolved. It may read files or your own `readonly` ports. One that changes them doesn't compile.
+- **The lookup** is called once for each open case that needs its split resolved. It may read files or your own `readonly` ports. One that changes them doesn't compile, and nor does one that makes an HTTP request, even a GET. So fetch remote records before you migrate.
 - **The report** has `refiled` (each case `before` and `after`, and the `facts` that the lookup returned), `review` (the unchanged `case`, its `reason` and any `facts`) and `closed`. Each keeps the order of your list. Saving them is up to you.
 
 | Reason for review | What it means |
@@ -78,7 +78,7 @@ demo/main.stet is a longer example, with calendar dates.
 
 ## What's proved
 
-These hold for every plan and list of cases, whatever the lookup answers.
+These hold for every plan and list of cases, whatever the lookup answers, and whether or not cases share a search.
 
 - Each open case that you pass comes out exactly once, either re-filed or for review, and nothing else gets on those lists. An id that's listed twice is never re-filed.
 - A re-filed case is under a code of the new book that its route leads to. Its deadline is the later of its old one and that code's, and only its book, code and deadline change.
@@ -86,7 +86,7 @@ These hold for every plan and list of cases, whatever the lookup answers.
 - A split is resolved only from those facts. They don't contradict each other, and no missing fact could have led to another successor, or to none.
 - A case whose split is settled never goes to review for missing facts, or for any other `:in_doubt` reason.
 - A case goes to review unchanged, and only for a reason that's true. If several apply, it's the first in NOTES.md's list. A reason names every contradicted or missing fact, once each, and no others.
-- A second run never re-files a case again. It gives `:wrong_book`, or `:duplicate_id` if its id is listed twice.
+- A second run with the same plan never re-files a case again. It gives `:wrong_book`, or `:duplicate_id` if its id is listed twice.
 - Closed cases come out unchanged, and all three lists keep the order of yours.
 - `Plan.new` refuses the mistakes listed above, and nothing else. Its error is true of the book, code and fact that it names.
 - `Plan.new` finishes without a panic if there's enough memory. So does a migration, if your lookup does.
@@ -97,10 +97,20 @@ These hold for every plan and list of cases, whatever the lookup answers.
 
 **These are only tested:** the order of the lookups, that cases which share a transaction each get the answer to their own call, the order of the names in a reason, which two codes a conflict names if there are more, which `PlanError` is given when several apply, and the wording of every message.
 
-`stet prove --list-claims` has two notes that aren't gaps. It calls the claims on `drop_wider` and `is_part_of` weak, because that shortcut only affects speed, and is only tested to take effect. And it leaves the three `must` lines to a release, though `stet prove` also fails on code that breaks one.
+`stet prove --list-claims` has two notes that aren't gaps. It calls the claims on `facts_asked`, `drop_wider` and `is_part_of` weak, because those shortcuts only affect speed, and are only tested to take effect. And it leaves the three `must` lines to a release, though `stet prove` also fails on code that breaks one.
 
 ## Speed
 
-Speed isn't proved. test/forty_facts.stet has time limits, and test/large.stet runs a million cases, which take about a second. If no branch fits outright and all those left lead to one successor, a case needs a search for a combination of facts that no branch fits. Within a batch, cases share one search if the lookup says the same of the facts that their split asks about. On splits of forty facts, that takes about 0.3 ms for a list of 41 branches, and 3 ms for a flowchart of 500.
+Speed isn't proved. test/forty_facts.stet has time limits, and test/large.stet runs a million cases, which take about a second.
 
-No such search is quick on every split, and this one has no time limit, since giving up would send a settled case to review. The hardest split in test/forty_facts.stet is a puzzle of 160 interlocking branches, which takes about 2 s and 370 MB for one search. Larger puzzles can take much longer.
+If no branch fits outright and all those left lead to one successor, a case needs a search for a combination of facts that no branch fits. Within one call of `migrate`, cases share a search if the lookup says the same of the facts that their split asks about. Cases whose facts differ each have their own.
+
+| A split of forty facts | One search |
+|-|-|
+| A list of 41 branches | 0.3 ms |
+| A flowchart of 500 branches | 4 ms |
+| That flowchart, with 100 more branches that overlap it | up to 1 s |
+| A puzzle of 160 interlocking branches | up to 2 s and 220 MB |
+| 1,900 random branches | 6 s and 550 MB |
+
+No such search is quick on every split. This one has no limit on its time or memory, since giving up would send a settled case to review, so larger puzzles can take much more of both.
