@@ -62,7 +62,7 @@ demo/main.stet is a longer example, with calendar dates.
 - **Facts** are true or false, and one that the lookup leaves out is unknown. A branch fits if all of its conditions hold.
 - **A split is settled** when the returned facts don't contradict each other and, however the others turned out, at least one branch would fit and all that fit would lead to the same successor. Only then is its case re-filed. So you can enter a table with a row for each combination, and needn't merge its rows.
 - **The lookup** is called once for each open case that needs its split resolved. It may read files or your own `readonly` ports. One that changes them doesn't compile, and nor does one that makes an HTTP request, even a GET. So fetch remote records before you migrate.
-- **The report** has `refiled` (each case `before` and `after`, and the `facts` that the lookup returned), `review` (the unchanged `case`, its `reason` and any `facts`) and `closed`. Each keeps the order of your list. Saving them is up to you.
+- **The report** has `refiled` (each case `before` and `after`, its `window_end`, and the `facts` that the lookup returned), `review` (the unchanged `case`, its `reason` and any `facts`) and `closed`. Each keeps the order of your list. Saving them is up to you.
 
 | Reason for review | What it means |
 |-|-|

@@ -40,7 +40,8 @@ pub data Case {
 pub type Answer = found(List<Fact>) | unavailable(Text)
 
 // The facts are those that the lookup returned. There are none if it failed or wasn't asked.
-pub data Refiled { before: Case, after: Case, facts: List<Fact> }
+// The new deadline is the later of the old one and window_end.
+pub data Refiled { before: Case, after: Case, window_end: Day, facts: List<Fact> }
 pub data Review { case: Case, reason: Reason, facts: List<Fact> = [] }
 
 pub type Reason =
@@ -192,11 +193,12 @@ fn file_under(book: Book, successor: Str, case: Case, take facts: List<Fact>) ->
   proved require plans.lists(book, successor)
 
   code = book.code(successor) else panic("a plan's successors are all in its new book")
-  deadline = Day.of(max(case.deadline, case.opened_on + code.response_days))
+  window_end = Day.of(case.opened_on + code.response_days)
     else return :review(Review { case, reason: :deadline_out_of_range(successor), facts })
 
+  deadline = max(case.deadline, window_end)
   after = Case { ..case, book: book.name, code: successor, deadline }
-  :refiled(Refiled { before: case, after, facts })
+  :refiled(Refiled { before: case, after, window_end, facts })
 }
 
 // The claims are written in these terms, which share no code with the functions that they judge.
@@ -225,9 +227,9 @@ spec fn is_refiled_rightly(plan: Plan, entry: Refiled) -> Bool {
     and after
       == Case { ..before, book: plan.new_book.name, code: after.code, deadline: after.deadline }
     and leads_to(plan, before.code, entry.facts, after.code)
+    and after.deadline == max(before.deadline, entry.window_end)
     and any code in plan.new_book.codes {
-      code.id == after.code
-        and after.deadline == max(before.deadline, before.opened_on + code.response_days)
+      code.id == after.code and entry.window_end == before.opened_on + code.response_days
     }
 }
 

@@ -33,12 +33,12 @@ fn decide_afresh(plan: Plan, case: Case, lookup: readonly fn(Str) -> Answer) -> 
   decide(plan, case, lookup, edit searches)
 }
 
-test "a re-filed case has the later deadline" {
+test "a re-filed case has the later deadline, and its entry gives the window's end" {
   (old_deadline, expected) = each((90, 130), (129, 130), (130, 130), (131, 131))
   before = open_case("1", "41", Day(old_deadline))
   after = Case { ..before, book: "new", code: "A", deadline: Day(expected) }
   expect decide_afresh(sample_plan(), before, no_lookup)
-    == :refiled(Refiled { before, after, facts: [] })
+    == :refiled(Refiled { before, after, window_end: 130, facts: [] })
 }
 
 test "an old deadline is taken as it's given, however odd" {
@@ -54,7 +54,7 @@ test "a split case gets the code and the deadline that its own transaction's fac
   facts: List<Fact> = [no("present"), yes("arrived")]
   after = Case { ..before, book: "new", code: "B", deadline: 120 }
   outcome = decide_afresh(sample_plan(), before, id => :found(if id == "t-1" { facts } else { [] }))
-  expect outcome == :refiled(Refiled { before, after, facts })
+  expect outcome == :refiled(Refiled { before, after, window_end: 120, facts })
 }
 
 test "a case that the plan doesn't cover goes to review" {
@@ -294,16 +294,17 @@ fn migrate_83(branches: [Branch], answer: Answer) -> Report {
   migrate(Plan.new(old_book, Book { name: "new", codes }, [route]), [case_83], _ => answer)
 }
 
-fn refiled_83(code: Str, deadline: Day, facts: [Fact]) -> Report {
+fn refiled_83(code: Str, deadline: Day, window_end: Day, facts: [Fact]) -> Report {
   after = Case { ..case_83, book: "new", code, deadline }
-  Report { refiled: [Refiled { before: case_83, after, facts }], review: [], closed: [] }
+  entry = Refiled { before: case_83, after, window_end, facts }
+  Report { refiled: [entry], review: [], closed: [] }
 }
 
 fn reasons(report: Report) -> List<Text> { report.review.map(entry => "{entry.reason}") }
 
 test "a table's rows settle a split together, and only the returned facts are recorded" {
   facts: List<Fact> = [yes("card_present")]
-  expect migrate_83(sales, :found(facts)) == refiled_83("10.3", 20_830, facts)
+  expect migrate_83(sales, :found(facts)) == refiled_83("10.3", 20_830, 20_820, facts)
 }
 
 test "a fact is needed if it could lead to another successor" {
@@ -314,7 +315,7 @@ test "a fact is needed if it could lead to another successor" {
 test "the fact that every branch asks for may be the one that isn't needed" {
   branches = [Branch { conditions: [yes("card_present")], successor: "10.4" }, sales[2], sales[3]]
   facts: List<Fact> = [yes("goods_arrived")]
-  expect migrate_83(branches, :found(facts)) == refiled_83("10.4", 20_845, facts)
+  expect migrate_83(branches, :found(facts)) == refiled_83("10.4", 20_845, 20_845, facts)
 }
 
 test "a fact is needed if it could lead to no successor" {
@@ -333,7 +334,7 @@ test "a split that always leads to one successor needs no facts, but the lookup 
     successor: "10.3",
   })
 
-  expect migrate_83(branches, :found([])) == refiled_83("10.3", 20_830, [])
+  expect migrate_83(branches, :found([])) == refiled_83("10.3", 20_830, 20_820, [])
   expect reasons(migrate_83(branches, :unavailable("offline"))) == ["the lookup failed: offline"]
 }
 
@@ -349,7 +350,7 @@ fn first_of_forty() -> List<Branch> {
 }
 
 test "forty missing facts aren't needed if the branches leave no gap" {
-  expect migrate_83(first_of_forty(), :found([])) == refiled_83("10.4", 20_845, [])
+  expect migrate_83(first_of_forty(), :found([])) == refiled_83("10.4", 20_845, 20_845, [])
 }
 
 test "forty missing facts are all needed if one combination has no branch" {
