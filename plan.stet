@@ -1,9 +1,23 @@
 // The two code books and the mapping between them, checked against each other.
 
 import ./splits { Branch }
+import ./windows { Stage, Window }
 
-// The merchant has response_days calendar days to respond, from the day that a case is opened.
-pub data Code { id: Text, response_days: Size }
+// Each stage has its own fields, so a code can't be given two windows for one.
+pub data Code {
+  id: Text,
+  response_days: Size,  // The window for first response, which every code has.
+  pre_arbitration: Window? = none,
+  arbitration: Window? = none,
+}
+
+pub fn Code.window(self, stage: Stage) -> Window? {
+  match stage {
+    :first_response => Window { days: @response_days }
+    :pre_arbitration(_) => @pre_arbitration
+    :arbitration(_) => @arbitration
+  }
+}
 
 pub data Book { name: Text, codes: List<Code> }
 
@@ -117,6 +131,14 @@ fn check_listed(book: Book, id: Str) fails PlanError {
 
 pub spec fn lists(book: Book, id: Str) -> Bool {
   any code in book.codes { code.id == id }
+}
+
+pub spec fn window_for(stage: Stage, code: Code) -> Window? {
+  match stage {
+    :first_response => Window { days: code.response_days }
+    :pre_arbitration(_) => code.pre_arbitration
+    :arbitration(_) => code.arbitration
+  }
 }
 
 spec fn has_distinct_codes(book: Book) -> Bool {

@@ -6,10 +6,10 @@ must be proved
 must not panic
 must terminate
 
-import time
 import ./coverage { Searches }
 import ./plan as plans
 import ./splits
+import ./windows
 
 pub type Book = plans.Book
 pub type Code = plans.Code
@@ -17,12 +17,14 @@ pub type Route = plans.Route
 pub type Target = plans.Target
 pub type Plan = plans.Plan
 pub type PlanError = plans.PlanError
+pub type Stage = windows.Stage
+pub type Window = windows.Window
 pub type Branch = splits.Branch
 pub type Fact = splits.Fact
 pub type Doubt = splits.Doubt
 
 // Days since January 1, 1970, as a Date's day_number returns them.
-pub type Day = time.DayNumber
+pub type Day = windows.Day
 
 pub type Status = open | closed
 
@@ -34,6 +36,14 @@ pub data Case {
   opened_on: Day,
   deadline: Day,
   status: Status,
+  stage: Stage = :first_response,
+}
+
+fn Case.stage_started_on(self) -> Day {
+  match @stage {
+    :first_response => @opened_on
+    :pre_arbitration(day) | :arbitration(day) => day
+  }
 }
 
 // What the caller's lookup knows of a transaction. One that isn't on record has no facts.
@@ -49,8 +59,10 @@ pub type Reason =
   | wrong_book    // It isn't filed in the old book, perhaps because it's been re-filed already.
   | unknown_code
   | unmapped_code
+  | stage_before_opening
   | lookup_failed(Text)
   | in_doubt(Doubt)
+  | no_window(successor: Text, stage: Stage)
   | deadline_out_of_range(successor: Text)
 
 Reason is Shown {
@@ -60,8 +72,10 @@ Reason is Shown {
       :wrong_book => "it isn't filed in the old book"
       :unknown_code => "its code isn't in the old book"
       :unmapped_code => "its code has no successor"
+      :stage_before_opening => "its stage started before it was opened"
       :lookup_failed(why) => "the lookup failed: {why}"
       :in_doubt(doubt) => "{doubt}"
+      :no_window(successor, stage) => "{successor} has no window for {stage.title()}"
       :deadline_out_of_range(successor) => "its deadline under {successor} is after the year 9999"
     }
   }
@@ -71,7 +85,7 @@ Reason is Shown {
 pub data Report { refiled: List<Refiled>, review: List<Review>, closed: List<Case> }
 
 // Re-files each open case or sends it to review, and passes the closed ones through. The lookup is
-// given a transaction's id, once for each open case whose code is split.
+// given a transaction's id, once for each open case that needs its split resolved.
 pub fn migrate(plan: Plan, cases: [Case], lookup: readonly fn(Str) -> Answer) -> Report {
   // Every open case comes out exactly once, and nothing else is re-filed or reviewed.
   claim every case: Case {
@@ -160,7 +174,7 @@ fn decide(
   }
 
   claim if result is :review(entry) { has_no_earlier_reason(plan, entry) }
-  claim ask.calls.size == if is_under_a_split(plan, case) { 1 } else { 0 }
+  claim ask.calls.size == if reaches_a_split(plan, case) { 1 } else { 0 }
   claim if result is :refiled(entry) { has_looked_up_facts(plan, entry.before, entry.facts) }
   claim if result is :review(entry) {
     reports_the_lookup(plan, entry) and entry.reason is not :duplicate_id
@@ -173,6 +187,10 @@ fn decide(
 
   route = plan.mapping.first_where(route => route.old_code == case.code)
     else return :review(Review { case, reason: :unmapped_code })
+
+  if case.stage_started_on() < case.opened_on {
+    return :review(Review { case, reason: :stage_before_opening })
+  }
 
   match route.target {
     :single(successor) => file_under(plan.new_book, successor, case, [])
@@ -193,7 +211,10 @@ fn file_under(book: Book, successor: Str, case: Case, take facts: List<Fact>) ->
   proved require plans.lists(book, successor)
 
   code = book.code(successor) else panic("a plan's successors are all in its new book")
-  window_end = Day.of(case.opened_on + code.response_days)
+  window = code.window(case.stage)
+    else return :review(Review { case, reason: :no_window(successor, case.stage), facts })
+
+  window_end = Day.of(case.stage_started_on() + window.days)
     else return :review(Review { case, reason: :deadline_out_of_range(successor), facts })
 
   deadline = max(case.deadline, window_end)
@@ -219,6 +240,18 @@ spec fn keeps_order(some_cases: [Case], cases: [Case]) -> Bool {
 
 spec fn is_repeated(cases: [Case], id: Str) -> Bool { cases.count(case => case.id == id) > 1 }
 
+spec fn start_of_stage(case: Case) -> Int {
+  if case.stage is :pre_arbitration(day) | :arbitration(day) { day } else { case.opened_on }
+}
+
+spec fn starts_too_early(case: Case) -> Bool { start_of_stage(case) < case.opened_on }
+
+// The window that the new book gives this successor, for the case's own stage.
+spec fn window_under(plan: Plan, successor: Str, case: Case) -> Window? {
+  code = try plan.new_book.codes.first_where(code => code.id == successor)
+  plans.window_for(case.stage, code)
+}
+
 spec fn is_refiled_rightly(plan: Plan, entry: Refiled) -> Bool {
   before = entry.before
   after = entry.after
@@ -228,9 +261,9 @@ spec fn is_refiled_rightly(plan: Plan, entry: Refiled) -> Bool {
       == Case { ..before, book: plan.new_book.name, code: after.code, deadline: after.deadline }
     and leads_to(plan, before.code, entry.facts, after.code)
     and after.deadline == max(before.deadline, entry.window_end)
-    and any code in plan.new_book.codes {
-      code.id == after.code and entry.window_end == before.opened_on + code.response_days
-    }
+    and not starts_too_early(before)
+    and window_under(plan, after.code, before) is some(window)
+    and entry.window_end == start_of_stage(before) + window.days
 }
 
 spec fn leads_to(plan: Plan, old_code: Str, facts: [Fact], successor: Str) -> Bool {
@@ -246,12 +279,12 @@ spec fn is_split(plan: Plan, old_code: Str) -> Bool {
   any route in plan.mapping { route.old_code == old_code and route.target is :split(_) }
 }
 
-spec fn is_under_a_split(plan: Plan, case: Case) -> Bool {
-  case.book == plan.old_book.name and is_split(plan, case.code)
+spec fn reaches_a_split(plan: Plan, case: Case) -> Bool {
+  case.book == plan.old_book.name and is_split(plan, case.code) and not starts_too_early(case)
 }
 
 internal spec fn needs_facts(plan: Plan, cases: [Case], case: Case) -> Bool {
-  case.status == :open and not is_repeated(cases, case.id) and is_under_a_split(plan, case)
+  case.status == :open and not is_repeated(cases, case.id) and reaches_a_split(plan, case)
 }
 
 spec fn has_true_reason(plan: Plan, entry: Review) -> Bool {
@@ -262,6 +295,7 @@ spec fn has_true_reason(plan: Plan, entry: Review) -> Bool {
     :wrong_book => case.book != plan.old_book.name
     :unknown_code => not plans.lists(plan.old_book, case.code)
     :unmapped_code => every route in plan.mapping { route.old_code != case.code }
+    :stage_before_opening => starts_too_early(case)
     :lookup_failed(_) => is_split(plan, case.code)
     :in_doubt(doubt) => any route in plan.mapping {
       route.old_code == case.code
@@ -269,10 +303,12 @@ spec fn has_true_reason(plan: Plan, entry: Review) -> Bool {
         and splits.is_true_of(doubt, entry.facts, branches)
         and not splits.is_settled(entry.facts, branches)
     }
+    :no_window(successor, stage) => leads_to(plan, case.code, entry.facts, successor)
+      and stage == case.stage
+      and window_under(plan, successor, case) is none
     :deadline_out_of_range(successor) => leads_to(plan, case.code, entry.facts, successor)
-      and any code in plan.new_book.codes {
-        code.id == successor and case.opened_on + code.response_days > 2_932_896  // 9999-12-31
-      }
+      and window_under(plan, successor, case) is some(window)
+      and start_of_stage(case) + window.days > 2_932_896  // 9999-12-31
   }
 }
 
@@ -282,12 +318,16 @@ spec fn has_no_earlier_reason(plan: Plan, entry: Review) -> Bool {
   case = entry.case
   is_in_book = case.book == plan.old_book.name
   is_known = is_in_book and plans.lists(plan.old_book, case.code)
+  is_mapped = is_known and any route in plan.mapping { route.old_code == case.code }
+  is_in_order = is_mapped and not starts_too_early(case)
 
   match entry.reason {
     :duplicate_id | :wrong_book => true
     :unknown_code => is_in_book
-    :unmapped_code | :lookup_failed(_) | :deadline_out_of_range(_) => is_known
-    :in_doubt(doubt) => is_known and any route in plan.mapping {
+    :unmapped_code => is_known
+    :stage_before_opening => is_mapped
+    :lookup_failed(_) | :no_window(_, _) | :deadline_out_of_range(_) => is_in_order
+    :in_doubt(doubt) => is_in_order and any route in plan.mapping {
       route.old_code == case.code
         and route.target is :split(branches)
         and splits.is_first_doubt(doubt, entry.facts, branches)
@@ -310,7 +350,9 @@ spec fn has_looked_up_facts(plan: Plan, case: Case, facts: [Fact]) -> Bool {
 spec fn reports_the_lookup(plan: Plan, entry: Review) -> Bool {
   match entry.reason {
     :lookup_failed(why) => was_unavailable(entry.case.transaction, why) and entry.facts.size == 0
-    :in_doubt(_) | :deadline_out_of_range(_) => has_looked_up_facts(plan, entry.case, entry.facts)
-    :duplicate_id | :wrong_book | :unknown_code | :unmapped_code => entry.facts.size == 0
+    :in_doubt(_) | :no_window(_, _) | :deadline_out_of_range(_) =>
+      has_looked_up_facts(plan, entry.case, entry.facts)
+    :duplicate_id | :wrong_book | :unknown_code | :unmapped_code | :stage_before_opening =>
+      entry.facts.size == 0
   }
 }
