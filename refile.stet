@@ -6,6 +6,7 @@ must be proved
 must not panic
 must terminate
 
+import ./calendars
 import ./coverage { Searches }
 import ./plan as plans
 import ./splits
@@ -24,7 +25,7 @@ pub type Fact = splits.Fact
 pub type Doubt = splits.Doubt
 
 // Days since January 1, 1970, as a Date's day_number returns them.
-pub type Day = windows.Day
+pub type Day = calendars.Day
 
 pub type Status = open | closed
 

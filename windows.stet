@@ -1,9 +1,6 @@
 // The stages of a dispute, and the time that a merchant has to respond at each.
 
-import time
-
-// Days since January 1, 1970, as a Date's day_number returns them.
-pub type Day = time.DayNumber
+import ./calendars { Day }
 
 // First response starts on the day that the case was opened.
 pub type Stage = first_response | pre_arbitration(started_on: Day) | arbitration(started_on: Day)
