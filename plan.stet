@@ -1,5 +1,6 @@
 // The two code books and the mapping between them, checked against each other.
 
+import ./calendars { Calendar, Weekday }
 import ./splits { Branch }
 import ./windows { Stage, Window }
 
@@ -19,7 +20,7 @@ pub fn Code.window(self, stage: Stage) -> Window? {
   }
 }
 
-pub data Book { name: Text, codes: List<Code> }
+pub data Book { name: Text, codes: List<Code>, calendar: Calendar? = none }
 
 pub type Target = single(Text) | split(List<Branch>)
 
@@ -29,6 +30,8 @@ pub data Route { old_code: Text, target: Target }
 pub type PlanError =
   | same_book_name(Text)
   | code_listed_twice(book: Text, code: Text)
+  | calendar_ends_before_it_begins(book: Text)
+  | seven_day_weekend(book: Text)
   | code_not_in_book(book: Text, code: Text)
   | code_mapped_twice(Text)
   | empty_split(Text)
@@ -40,6 +43,8 @@ PlanError is Shown {
     match self {
       :same_book_name(name) => "both books are named {name}"
       :code_listed_twice(book, code) => "{book} lists code {code} twice"
+      :calendar_ends_before_it_begins(book) => "the calendar of {book} ends before it begins"
+      :seven_day_weekend(book) => "the calendar of {book} has a seven-day weekend"
       :code_not_in_book(book, code) => "the mapping names code {code}, which isn't in {book}"
       :code_mapped_twice(code) => "the mapping has two routes for code {code}"
       :empty_split(code) => "the split of code {code} has no branches"
@@ -91,9 +96,12 @@ pub fn Plan.new(take old_book: Book, take new_book: Book, take mapping: List<Rou
 pub fn Book.code(self, id: Str) -> read Code? { @codes.first_where(code => code.id == id) }
 
 fn check_book(book: Book) fails PlanError {
-  claim succeeds == has_distinct_codes(book)
-  claim if fails error {
-    error is :code_listed_twice(name, id) and lists_twice(book, name, id)
+  claim succeeds == is_sound_book(book)
+  claim if fails error { is_mistake_in_book(error, book) }
+
+  if book.calendar is some(calendar) {
+    if calendar.last_day < calendar.first_day { fail :calendar_ends_before_it_begins(book.name) }
+    if Weekday.all.all(day => calendar.weekend.has(day)) { fail :seven_day_weekend(book.name) }
   }
 
   for at, code in book.codes {
@@ -147,6 +155,19 @@ spec fn has_distinct_codes(book: Book) -> Bool {
   }
 }
 
+spec fn has_a_working_weekday(calendar: Calendar) -> Bool {
+  any day: Weekday {
+    every day_off in calendar.weekend { day_off != day }
+  }
+}
+
+spec fn is_sound_book(book: Book) -> Bool {
+  has_distinct_codes(book)
+    and if book.calendar is some(calendar) {
+      calendar.first_day <= calendar.last_day and has_a_working_weekday(calendar)
+    }
+}
+
 spec fn is_sound_route(route: Route, old_book: Book, new_book: Book) -> Bool {
   lists(old_book, route.old_code) and match route.target {
     :single(successor) => lists(new_book, successor)
@@ -160,8 +181,8 @@ spec fn is_sound_route(route: Route, old_book: Book, new_book: Book) -> Bool {
 
 spec fn is_sound(old_book: Book, new_book: Book, mapping: [Route]) -> Bool {
   old_book.name != new_book.name
-    and has_distinct_codes(old_book)
-    and has_distinct_codes(new_book)
+    and is_sound_book(old_book)
+    and is_sound_book(new_book)
     and (every route in mapping { is_sound_route(route, old_book, new_book) })
     and every i in 0..mapping.size {
       every j in 0..i { mapping[i].old_code != mapping[j].old_code }
@@ -177,12 +198,24 @@ spec fn is_real_mistake(
 ) -> Bool {
   match error {
     :same_book_name(name) => old_book.name == name and new_book.name == name
-    :code_listed_twice(name, id) =>
-      lists_twice(old_book, name, id) or lists_twice(new_book, name, id)
     :code_mapped_twice(id) => any i in 0..mapping.size {
       any j in 0..i { mapping[i].old_code == id and mapping[j].old_code == id }
     }
-    else => any route in mapping { is_mistake_in_route(error, route, old_book, new_book) }
+    else => is_mistake_in_book(error, old_book)
+      or is_mistake_in_book(error, new_book)
+      or any route in mapping { is_mistake_in_route(error, route, old_book, new_book) }
+  }
+}
+
+spec fn is_mistake_in_book(error: PlanError, book: Book) -> Bool {
+  match error {
+    :code_listed_twice(name, id) => lists_twice(book, name, id)
+    :calendar_ends_before_it_begins(name) => name == book.name
+      and book.calendar is some(calendar)
+      and calendar.last_day < calendar.first_day
+    :seven_day_weekend(name) =>
+      name == book.name and book.calendar is some(calendar) and not has_a_working_weekday(calendar)
+    else => false
   }
 }
 
@@ -214,7 +247,7 @@ spec fn is_mistake_in_route(
         splits.states(branch.conditions, fact, true)
           and splits.states(branch.conditions, fact, false)
       }
-    :same_book_name(_) | :code_listed_twice(_, _) | :code_mapped_twice(_) => false
+    else => false
   }
 }
 

@@ -63,6 +63,33 @@ test "a split needs branches, each with conditions that can be met" {
   ]) fails :impossible_branch("30", "present")
 }
 
+// Makes a plan in which this is either the old book or the new one.
+fn plan_with_either(either: Book) -> Plan {
+  other = book("other", [])
+  if each(true, false) { Plan.new(either, other, []) } else { Plan.new(other, either, []) }
+}
+
+fn plan_with_calendar(calendar: Calendar) -> Plan {
+  plan_with_either(Book { ..book("mine", []), calendar })
+}
+
+const new_years_day = Calendar { first_day: 20_819, last_day: 20_819, holidays: [20_819] }
+
+test "a calendar may be one day long, but can't end before it begins" {
+  _ = plan_with_calendar(new_years_day)
+  backward = Calendar { ..new_years_day, first_day: 20_820 }
+  expect plan_with_calendar(backward) fails :calendar_ends_before_it_begins("mine")
+}
+
+test "a weekend may have six days, however often they're listed, but not seven" {
+  working_day = each(Weekday.all)
+  six = Weekday.all.filter(day => day != working_day)
+  _ = plan_with_calendar(Calendar { ..new_years_day, weekend: six + six })
+
+  seven = Calendar { ..new_years_day, weekend: six + [working_day] }
+  expect plan_with_calendar(seven) fails :seven_day_weekend("mine")
+}
+
 test "the first mistake is given, reading the names, each book and then each route" {
   old_book = book("old", ["30", "41"])
   new_book = book("new", ["A"])
@@ -83,11 +110,13 @@ test "the first mistake is given, reading the names, each book and then each rou
 fn message(error: PlanError) -> Text { "{error}" }
 
 test message {
-  :same_book_name("old")              => "both books are named old"
-  :code_listed_twice("old", "30")     => "old lists code 30 twice"
-  :code_not_in_book("new", "Z")       => "the mapping names code Z, which isn't in new"
-  :code_mapped_twice("30")            => "the mapping has two routes for code 30"
-  :empty_split("30")                  => "the split of code 30 has no branches"
-  :default_branch("30")               => "a branch of code 30 has no conditions, so it would be a guess"
-  :impossible_branch("30", "present") => "a branch of code 30 needs present to be true and false"
+  :same_book_name("old")                 => "both books are named old"
+  :code_listed_twice("old", "30")        => "old lists code 30 twice"
+  :calendar_ends_before_it_begins("new") => "the calendar of new ends before it begins"
+  :seven_day_weekend("new")              => "the calendar of new has a seven-day weekend"
+  :code_not_in_book("new", "Z")          => "the mapping names code Z, which isn't in new"
+  :code_mapped_twice("30")               => "the mapping has two routes for code 30"
+  :empty_split("30")                     => "the split of code 30 has no branches"
+  :default_branch("30")                  => "a branch of code 30 has no conditions, so it would be a guess"
+  :impossible_branch("30", "present")    => "a branch of code 30 needs present to be true and false"
 }

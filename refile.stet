@@ -14,6 +14,8 @@ import ./windows
 
 pub type Book = plans.Book
 pub type Code = plans.Code
+pub type Calendar = calendars.Calendar
+pub type Weekday = calendars.Weekday
 pub type Route = plans.Route
 pub type Target = plans.Target
 pub type Plan = plans.Plan
