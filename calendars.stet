@@ -21,6 +21,8 @@ pub data Calendar {
 pub type BusinessDays { pub readonly calendar: Calendar, days: List<Day> }
   claim lists_business_days(@days, @calendar, @calendar.last_day + 1)
 
+BusinessDays is Equal
+
 pub fn BusinessDays.new(calendar: Calendar) -> BusinessDays {
   claim result.calendar == calendar
 

@@ -1,20 +1,21 @@
 // The two code books and the mapping between them, checked against each other.
 
-import ./calendars { Calendar, Weekday }
+import ./calendars { BusinessDays, Calendar, Day, Weekday }
 import ./splits { Branch }
-import ./windows { Stage, Window }
+import ./windows { Stage, Window, WindowKind }
 
 // Each stage has its own fields, so a code can't be given two windows for one.
 pub data Code {
   id: Text,
   response_days: Size,  // The window for first response, which every code has.
+  response_kind: WindowKind = :calendar,
   pre_arbitration: Window? = none,
   arbitration: Window? = none,
 }
 
-pub fn Code.window(self, stage: Stage) -> Window? {
+internal fn Code.window(self, stage: Stage) -> Window? {
   match stage {
-    :first_response => Window { days: @response_days }
+    :first_response => Window { days: @response_days, kind: @response_kind }
     :pre_arbitration(_) => @pre_arbitration
     :arbitration(_) => @arbitration
   }
@@ -32,6 +33,8 @@ pub type PlanError =
   | code_listed_twice(book: Text, code: Text)
   | calendar_ends_before_it_begins(book: Text)
   | seven_day_weekend(book: Text)
+  | no_calendar(book: Text, code: Text)
+  | zero_business_days(book: Text, code: Text)
   | code_not_in_book(book: Text, code: Text)
   | code_mapped_twice(Text)
   | empty_split(Text)
@@ -45,6 +48,9 @@ PlanError is Shown {
       :code_listed_twice(book, code) => "{book} lists code {code} twice"
       :calendar_ends_before_it_begins(book) => "the calendar of {book} ends before it begins"
       :seven_day_weekend(book) => "the calendar of {book} has a seven-day weekend"
+      :no_calendar(book, code) =>
+        "code {code} has a rolled or business window, but {book} has no calendar"
+      :zero_business_days(book, code) => "code {code} of {book} has a window of zero business days"
       :code_not_in_book(book, code) => "the mapping names code {code}, which isn't in {book}"
       :code_mapped_twice(code) => "the mapping has two routes for code {code}"
       :empty_split(code) => "the split of code {code} has no branches"
@@ -58,8 +64,12 @@ pub type Plan {
   pub readonly old_book: Book,
   pub readonly new_book: Book,
   pub readonly mapping: List<Route>,
+  business_days: BusinessDays?,
 }
   claim is_sound(@old_book, @new_book, @mapping)
+  claim @business_days?.calendar == @new_book.calendar
+
+Plan is Equal  // Without this, its private field would stop callers from comparing plans.
 
 // Fails at the first mistake in the books or the mapping. An old code may be left without a route.
 pub fn Plan.new(take old_book: Book, take new_book: Book, take mapping: List<Route>) -> Plan
@@ -90,7 +100,15 @@ pub fn Plan.new(take old_book: Book, take new_book: Book, take mapping: List<Rou
     }
   }
 
-  Plan { old_book, new_book, mapping }
+  business_days = new_book.calendar.map(calendar => BusinessDays.new(calendar))
+  Plan { old_book, new_book, mapping, business_days }
+}
+
+// Returns none if the new book's calendar doesn't cover the window.
+internal fn Plan.window_end(self, window: Window, start: Day) -> Int? {
+  proved require not windows.is_zero_business_days(window)
+
+  window.end(start, @business_days)
 }
 
 pub fn Book.code(self, id: Str) -> read Code? { @codes.first_where(code => code.id == id) }
@@ -108,7 +126,17 @@ fn check_book(book: Book) fails PlanError {
     if book.codes[..at].any(earlier => earlier.id == code.id) {
       fail :code_listed_twice(book.name, code.id)
     }
+
+    check_window(code.window(:first_response), code, book)
+    check_window(code.pre_arbitration, code, book)
+    check_window(code.arbitration, code, book)
   }
+}
+
+fn check_window(given: Window?, code: Code, book: Book) fails PlanError {
+  window = given else return
+  if window.kind != :calendar and book.calendar is none { fail :no_calendar(book.name, code.id) }
+  if window.kind == :business and window.days == 0 { fail :zero_business_days(book.name, code.id) }
 }
 
 fn check_route(route: Route, old_book: Book, new_book: Book) fails PlanError {
@@ -143,7 +171,7 @@ pub spec fn lists(book: Book, id: Str) -> Bool {
 
 pub spec fn window_for(stage: Stage, code: Code) -> Window? {
   match stage {
-    :first_response => Window { days: code.response_days }
+    :first_response => Window { days: code.response_days, kind: code.response_kind }
     :pre_arbitration(_) => code.pre_arbitration
     :arbitration(_) => code.arbitration
   }
@@ -161,8 +189,25 @@ spec fn has_a_working_weekday(calendar: Calendar) -> Bool {
   }
 }
 
+spec fn windows_of(code: Code) -> [Window?] {
+  [window_for(:first_response, code), code.pre_arbitration, code.arbitration]
+}
+
+spec fn needs_calendar(code: Code) -> Bool {
+  any given in windows_of(code) { given is some(window) and window.kind is :rolled | :business }
+}
+
+spec fn has_zero_business_days(code: Code) -> Bool {
+  any given in windows_of(code) {
+    given is some(window) and windows.is_zero_business_days(window)
+  }
+}
+
 spec fn is_sound_book(book: Book) -> Bool {
   has_distinct_codes(book)
+    and (every code in book.codes {
+      not has_zero_business_days(code) and if needs_calendar(code) { book.calendar is not none }
+    })
     and if book.calendar is some(calendar) {
       calendar.first_day <= calendar.last_day and has_a_working_weekday(calendar)
     }
@@ -215,6 +260,11 @@ spec fn is_mistake_in_book(error: PlanError, book: Book) -> Bool {
       and calendar.last_day < calendar.first_day
     :seven_day_weekend(name) =>
       name == book.name and book.calendar is some(calendar) and not has_a_working_weekday(calendar)
+    :no_calendar(name, id) => name == book.name
+      and book.calendar is none
+      and any code in book.codes { code.id == id and needs_calendar(code) }
+    :zero_business_days(name, id) => name == book.name
+      and any code in book.codes { code.id == id and has_zero_business_days(code) }
     else => false
   }
 }

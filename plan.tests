@@ -90,6 +90,38 @@ test "a weekend may have six days, however often they're listed, but not seven" 
   expect plan_with_calendar(seven) fails :seven_day_weekend("mine")
 }
 
+// Makes a plan with this window at each stage in turn, on a code that no route names.
+fn plan_with_window(window: Window, calendar: Calendar?) -> Plan {
+  plain = Code { id: "2", response_days: 30 }
+  code = each(
+    Code { ..plain, response_days: window.days, response_kind: window.kind },
+    Code { ..plain, pre_arbitration: window },
+    Code { ..plain, arbitration: window },
+  )
+
+  plan_with_either(Book { name: "mine", codes: [Code { ..plain, id: "1" }, code], calendar })
+}
+
+test "a rolled or business window needs a calendar in its own book" {
+  window = Window { days: 10, kind: each(WindowKind.rolled, WindowKind.business) }
+  expect plan_with_window(window, none) fails :no_calendar("mine", "2")
+}
+
+test "a business window can't be zero days" {
+  window = Window { days: 0, kind: :business }
+  expect plan_with_window(window, new_years_day) fails :zero_business_days("mine", "2")
+}
+
+test "the shortest window of each kind is accepted" {
+  plan = match each(WindowKind.all) {
+    :calendar => plan_with_window(Window { days: 0 }, none)
+    :rolled => plan_with_window(Window { days: 0, kind: :rolled }, new_years_day)
+    :business => plan_with_window(Window { days: 1, kind: :business }, new_years_day)
+  }
+
+  expect plan.old_book.codes.size + plan.new_book.codes.size == 2
+}
+
 test "the first mistake is given, reading the names, each book and then each route" {
   old_book = book("old", ["30", "41"])
   new_book = book("new", ["A"])
@@ -114,6 +146,8 @@ test message {
   :code_listed_twice("old", "30")        => "old lists code 30 twice"
   :calendar_ends_before_it_begins("new") => "the calendar of new ends before it begins"
   :seven_day_weekend("new")              => "the calendar of new has a seven-day weekend"
+  :no_calendar("new", "A")               => "code A has a rolled or business window, but new has no calendar"
+  :zero_business_days("new", "A")        => "code A of new has a window of zero business days"
   :code_not_in_book("new", "Z")          => "the mapping names code Z, which isn't in new"
   :code_mapped_twice("30")               => "the mapping has two routes for code 30"
   :empty_split("30")                     => "the split of code 30 has no branches"

@@ -22,6 +22,7 @@ pub type Plan = plans.Plan
 pub type PlanError = plans.PlanError
 pub type Stage = windows.Stage
 pub type Window = windows.Window
+pub type WindowKind = windows.WindowKind
 pub type Branch = splits.Branch
 pub type Fact = splits.Fact
 pub type Doubt = splits.Doubt
@@ -66,6 +67,7 @@ pub type Reason =
   | lookup_failed(Text)
   | in_doubt(Doubt)
   | no_window(successor: Text, stage: Stage)
+  | window_not_covered(successor: Text)
   | deadline_out_of_range(successor: Text)
 
 Reason is Shown {
@@ -79,6 +81,7 @@ Reason is Shown {
       :lookup_failed(why) => "the lookup failed: {why}"
       :in_doubt(doubt) => "{doubt}"
       :no_window(successor, stage) => "{successor} has no window for {stage.title()}"
+      :window_not_covered(successor) => "the calendar doesn't cover its window under {successor}"
       :deadline_out_of_range(successor) => "its deadline under {successor} is after the year 9999"
     }
   }
@@ -196,11 +199,11 @@ fn decide(
   }
 
   match route.target {
-    :single(successor) => file_under(plan.new_book, successor, case, [])
+    :single(successor) => file_under(plan, successor, case, [])
     :split(branches) => match ask(case.transaction, lookup) {
       :unavailable(why) => :review(Review { case, reason: :lookup_failed(why) })
       :found(facts) => match splits.choose(branches, facts, edit searches) {
-        :chosen(successor) => file_under(plan.new_book, successor, case, facts)
+        :chosen(successor) => file_under(plan, successor, case, facts)
         :in_doubt(doubt) => :review(Review { case, reason: :in_doubt(doubt), facts })
       }
     }
@@ -210,14 +213,18 @@ fn decide(
 // A claim can't name the calls of a parameter, so the lookup is only ever called through this.
 fn ask(transaction: Str, lookup: readonly fn(Str) -> Answer) -> Answer { lookup(transaction) }
 
-fn file_under(book: Book, successor: Str, case: Case, take facts: List<Fact>) -> Outcome {
-  proved require plans.lists(book, successor)
+fn file_under(plan: Plan, successor: Str, case: Case, take facts: List<Fact>) -> Outcome {
+  proved require plans.lists(plan.new_book, successor)
 
+  book = plan.new_book
   code = book.code(successor) else panic("a plan's successors are all in its new book")
   window = code.window(case.stage)
     else return :review(Review { case, reason: :no_window(successor, case.stage), facts })
 
-  window_end = Day.of(case.stage_started_on() + window.days)
+  end = plan.window_end(window, case.stage_started_on())
+    else return :review(Review { case, reason: :window_not_covered(successor), facts })
+
+  window_end = Day.of(end)
     else return :review(Review { case, reason: :deadline_out_of_range(successor), facts })
 
   deadline = max(case.deadline, window_end)
@@ -266,7 +273,7 @@ spec fn is_refiled_rightly(plan: Plan, entry: Refiled) -> Bool {
     and after.deadline == max(before.deadline, entry.window_end)
     and not starts_too_early(before)
     and window_under(plan, after.code, before) is some(window)
-    and entry.window_end == start_of_stage(before) + window.days
+    and windows.ends_on(window, start_of_stage(before), plan.new_book.calendar, entry.window_end)
 }
 
 spec fn leads_to(plan: Plan, old_code: Str, facts: [Fact], successor: Str) -> Bool {
@@ -309,8 +316,14 @@ spec fn has_true_reason(plan: Plan, entry: Review) -> Bool {
     :no_window(successor, stage) => leads_to(plan, case.code, entry.facts, successor)
       and stage == case.stage
       and window_under(plan, successor, case) is none
+    :window_not_covered(successor) => leads_to(plan, case.code, entry.facts, successor)
+      and window_under(plan, successor, case) is some(window)
+      and every day: Int {
+        not windows.ends_on(window, start_of_stage(case), plan.new_book.calendar, day)
+      }
     :deadline_out_of_range(successor) => leads_to(plan, case.code, entry.facts, successor)
       and window_under(plan, successor, case) is some(window)
+      and window.kind == :calendar
       and start_of_stage(case) + window.days > 2_932_896  // 9999-12-31
   }
 }
@@ -329,7 +342,8 @@ spec fn has_no_earlier_reason(plan: Plan, entry: Review) -> Bool {
     :unknown_code => is_in_book
     :unmapped_code => is_known
     :stage_before_opening => is_mapped
-    :lookup_failed(_) | :no_window(_, _) | :deadline_out_of_range(_) => is_in_order
+    :lookup_failed(_) | :no_window(_, _) | :window_not_covered(_) | :deadline_out_of_range(_) =>
+      is_in_order
     :in_doubt(doubt) => is_in_order and any route in plan.mapping {
       route.old_code == case.code
         and route.target is :split(branches)
@@ -353,7 +367,7 @@ spec fn has_looked_up_facts(plan: Plan, case: Case, facts: [Fact]) -> Bool {
 spec fn reports_the_lookup(plan: Plan, entry: Review) -> Bool {
   match entry.reason {
     :lookup_failed(why) => was_unavailable(entry.case.transaction, why) and entry.facts.size == 0
-    :in_doubt(_) | :no_window(_, _) | :deadline_out_of_range(_) =>
+    :in_doubt(_) | :no_window(_, _) | :window_not_covered(_) | :deadline_out_of_range(_) =>
       has_looked_up_facts(plan, entry.case, entry.facts)
     :duplicate_id | :wrong_book | :unknown_code | :unmapped_code | :stage_before_opening =>
       entry.facts.size == 0

@@ -376,5 +376,6 @@ test message {
   :in_doubt(:no_successor_fits)                => "the facts fit no successor"
   :no_window("A", :pre_arbitration(100))       => "A has no window for pre-arbitration"
   :no_window("A", :arbitration(100))           => "A has no window for arbitration"
+  :window_not_covered("A")                     => "the calendar doesn't cover its window under A"
   :deadline_out_of_range("A")                  => "its deadline under A is after the year 9999"
 }

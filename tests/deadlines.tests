@@ -1,7 +1,7 @@
 // Deadlines by stage of dispute, as a caller sees them.
 import refile {
-  Answer, Book, Branch, Case, Code, Day, Fact, Plan, Reason, Refiled, Report, Review, Route, Stage,
-  Window,
+  Answer, Book, Branch, Calendar, Case, Code, Day, Fact, Plan, Reason, Refiled, Report, Review,
+  Route, Stage, Window, WindowKind,
 }
 import time
 
@@ -12,16 +12,38 @@ fn day(date: Str) -> Day {
 const present = Fact { name: "card_present", value: true }
 const absent = Fact { name: "card_present", value: false }
 
+const year_2027 = Calendar {
+  first_day: day("2027-01-01"),
+  last_day: day("2027-12-31"),
+  holidays: ["2027-01-01", "2027-01-18", "2027-02-15", "2027-12-24"].map(day),
+}
+
 const new_book = Book {
   name: "new",
   codes: [
-    Code { id: "13.2", response_days: 10, pre_arbitration: Window { days: 30 } },
+    Code {
+      id: "13.2",
+      response_days: 10,
+      response_kind: :business,
+      pre_arbitration: Window { days: 30, kind: :rolled },
+    },
     Code { id: "10.3", response_days: 20, arbitration: Window { days: 10 } },
     Code { id: "10.4", response_days: 45 },
   ],
+  calendar: year_2027,
 }
 
-// Code 41 goes to 13.2, 83 is split, and 99 has no route. The old book's windows are never used.
+// The new book, with another window for one code's first response.
+fn with_first_window(id: Str, days: Size, kind: WindowKind) -> Book {
+  codes = new_book.codes.map(code => {
+    if code.id == id { Code { ..code, response_days: days, response_kind: kind } } else { code }
+  })
+
+  Book { ..new_book, codes }
+}
+
+// Code 41 goes to 13.2, 83 is split, and 99 has no route. The old book's windows and calendar
+// would give other deadlines, if they were ever used.
 fn plan_for(book: Book) -> Plan {
   window = Window { days: 99 }
   codes = ["41", "83", "99"].map(id => Code {
@@ -36,7 +58,8 @@ fn plan_for(book: Book) -> Plan {
     Branch { conditions: [absent], successor: "10.4" },
   ]
 
-  Plan.new(Book { name: "old", codes }, book, [
+  calendar = Calendar { first_day: day("2026-01-01"), last_day: day("2028-12-31"), weekend: [] }
+  Plan.new(Book { name: "old", codes, calendar }, book, [
     Route { old_code: "41", target: :single("13.2") },
     Route { old_code: "83", target: :split(branches) },
   ])
@@ -75,8 +98,14 @@ fn in_review(case: Case, reason: Reason, facts: [Fact] = []) -> Report {
 }
 
 test "a case in pre-arbitration gets that stage's window, from that stage's start" {
-  case = open_case("41", "2026-11-02", "2027-01-05", :pre_arbitration(day("2027-01-12")))
-  expect without_lookup(case) == refiled(case, "13.2", "2027-02-11")
+  (started_on, due) = each(
+    ("2027-01-14", "2027-02-16"),  // It rolls past a weekend and a holiday.
+    ("2027-01-12", "2027-02-11"),
+    ("2026-12-10", "2027-01-11"),  // It needs no day before the 30th.
+  )
+
+  case = open_case("41", "2026-11-02", "2027-01-05", :pre_arbitration(day(started_on)))
+  expect without_lookup(case) == refiled(case, "13.2", due)
 }
 
 test "a split is resolved first, and then its successor needs a window for the stage" {
@@ -124,4 +153,74 @@ test "a later stage's deadline can be out of range" {
     == in_review(case, :deadline_out_of_range("10.3"), [present])
   expect with_answer(case, :found([absent]))
     == in_review(case, :no_window("10.4", case.stage), [absent])
+}
+
+test "a business window skips weekends and holidays, and never counts its start" {
+  (opened_on, due) = each(("2027-01-07", "2027-01-22"), ("2027-01-09", "2027-01-25"))
+  case = open_case("41", opened_on, "2027-01-20")
+  expect without_lookup(case) == refiled(case, "13.2", due)
+}
+
+test "a business window goes by the calendar's own weekend" {
+  book = Book { ..new_book, calendar: Calendar { ..year_2027, weekend: [:friday, :saturday] } }
+  case = open_case("41", "2027-01-07", "2027-01-20")
+  expect without_lookup(case, book) == refiled(case, "13.2", "2027-01-24")
+}
+
+test "a later old deadline is kept, even on a weekend, and the entry shows that it won" {
+  entry = without_lookup(open_case("41", "2027-01-07", "2027-02-06")).refiled[0]
+  expect (entry.after.deadline, entry.window_end) == (day("2027-02-06"), day("2027-01-22"))
+}
+
+const near_the_edges = [
+  open_case("41", "2027-12-16", "2027-12-20"),
+  open_case("41", "2027-12-17", "2027-12-20"),
+  open_case("41", "2026-12-31", "2027-01-10"),
+  open_case("41", "2026-12-30", "2027-06-01"),
+]
+
+test "a business window needs every day after its start, whatever the old deadline" {
+  [fits_end, too_late, fits_start, too_early] = near_the_edges
+  expect without_lookup(fits_end) == refiled(fits_end, "13.2", "2027-12-31")
+  expect without_lookup(too_late) == in_review(too_late, :window_not_covered("13.2"))
+  expect without_lookup(fits_start) == refiled(fits_start, "13.2", "2027-01-15")
+  expect without_lookup(too_early) == in_review(too_early, :window_not_covered("13.2"))
+}
+
+test "a huge rolled or business window isn't covered, rather than out of range" {
+  kind = each(WindowKind.rolled, WindowKind.business)
+  book = with_first_window("13.2", each(1_000_000_000, 1 << 56), kind)
+  case = each(near_the_edges)
+  expect without_lookup(case, book) == in_review(case, :window_not_covered("13.2"))
+}
+
+test "a rolled window needs every day from its Nth to its end" {
+  // This calendar runs from a holiday to a Sunday.
+  calendar = Calendar { ..year_2027, last_day: day("2027-01-10") }
+  book = Book { ..with_first_window("13.2", 0, :rolled), calendar }
+  for (opened_on, due) in [("2027-01-01", "2027-01-04"), ("2027-01-08", "2027-01-08")] {
+    case = open_case("41", opened_on, "2026-01-01")
+    expect without_lookup(case, book) == refiled(case, "13.2", due)
+  }
+
+  for opened_on in ["2026-12-31", "2027-01-09", "2027-01-11"] {
+    case = open_case("41", opened_on, "2027-06-01")
+    expect without_lookup(case, book) == in_review(case, :window_not_covered("13.2"))
+  }
+}
+
+test "a window in calendar days doesn't need the calendar to cover it" {
+  case = open_case("83", "2027-12-20", "2027-12-21")
+  expect with_answer(case, :found([present])) == refiled(case, "10.3", "2028-01-09", [present])
+}
+
+test "a split case whose window isn't covered keeps its facts for the reviewer" {
+  case = open_case("83", "2027-12-20", "2027-12-21")
+  expect with_answer(case, :found([present]), with_first_window("10.3", 20, :business))
+    == in_review(case, :window_not_covered("10.3"), [present])
+}
+
+test "the new book can't borrow the old one's calendar, or give zero business days" {
+  expect plan_for(Book { ..new_book, calendar: none }) fails :no_calendar("new", "13.2")
+  expect plan_for(with_first_window("13.2", 0, :business)) fails :zero_business_days("new", "13.2")
 }
