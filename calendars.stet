@@ -1,5 +1,7 @@
 // A book's calendar, and counting business days in it.
 
+part proofs/calendars
+
 import time
 
 // Days since January 1, 1970, as a Date's day_number returns them.
@@ -45,6 +47,13 @@ pub fn BusinessDays.nth_from(self, from: Int, n: Size) -> Day? {
 
   if from < @calendar.first_day { return none }
   earlier = @days.partition_point(day => day < from)
+  prove every day: Int {
+    is_nth_from(@calendar, from, n, day)
+      == (earlier + n - 1 < @days.size and @days[earlier + n - 1] == day)
+  } by {
+    nth_is_listed(@days, @calendar, from, earlier, n, day)
+  }
+
   @days.get(earlier + n - 1)
 }
 
