@@ -66,9 +66,18 @@ pub spec fn covers(calendar: Calendar, day: Int) -> Bool {
   calendar.first_day <= day <= calendar.last_day
 }
 
-// Day 4 is Monday, January 5, 1970.
 spec fn falls_on(day: Int, day_of_week: Weekday) -> Bool {
-  (day - 4).floor_mod(7) == Int(day_of_week)
+  first_in_1970 = match day_of_week {
+    :thursday => 0
+    :friday => 1
+    :saturday => 2
+    :sunday => 3
+    :monday => 4
+    :tuesday => 5
+    :wednesday => 6
+  }
+
+  day.floor_mod(7) == first_in_1970
 }
 
 pub spec fn is_business_day(calendar: Calendar, day: Int) -> Bool {
@@ -80,6 +89,7 @@ pub spec fn is_business_day(calendar: Calendar, day: Int) -> Bool {
 // Counts the business days in from..to, which leaves out `to`.
 pub spec fn count_between(calendar: Calendar, from: Int, to: Int) -> Int {
   decreases to - from
+  claim 0 <= result <= max(to - from, 0)
 
   if to <= from { return 0 }
   count_between(calendar, from, to - 1) + Int(is_business_day(calendar, to - 1))

@@ -123,6 +123,9 @@ pub fn migrate(plan: Plan, cases: [Case], lookup: readonly fn(Str) -> Answer) ->
   claim every entry in result.refiled { entry.after.deadline >= entry.before.deadline }
   claim every entry in result.refiled { plans.lists(plan.new_book, entry.after.code) }
 
+  // No calendar can shorten a window, and no deadline is before its case was opened.
+  claim every entry in result.refiled { has_its_full_time(plan, entry.after) }
+
   // A second run never re-files a case again, or says that its new code is at fault.
   claim every entry in result.refiled {
     entry.after.book == plan.new_book.name and entry.before.book != plan.new_book.name
@@ -179,6 +182,7 @@ fn decide(
     :review(entry) => entry.case == case and has_true_reason(plan, entry)
   }
 
+  claim if result is :refiled(entry) { has_its_full_time(plan, entry.after) }
   claim if result is :review(entry) { has_no_earlier_reason(plan, entry) }
   claim ask.calls.size == if reaches_a_split(plan, case) { 1 } else { 0 }
   claim if result is :refiled(entry) { has_looked_up_facts(plan, entry.before, entry.facts) }
@@ -274,6 +278,12 @@ spec fn is_refiled_rightly(plan: Plan, entry: Refiled) -> Bool {
     and not starts_too_early(before)
     and window_under(plan, after.code, before) is some(window)
     and windows.ends_on(window, start_of_stage(before), plan.new_book.calendar, entry.window_end)
+}
+
+spec fn has_its_full_time(plan: Plan, case: Case) -> Bool {
+  window_under(plan, case.code, case) is some(window)
+    and case.deadline >= start_of_stage(case) + window.days
+    and case.deadline >= case.opened_on
 }
 
 spec fn leads_to(plan: Plan, old_code: Str, facts: [Fact], successor: Str) -> Bool {
