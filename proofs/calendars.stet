@@ -30,16 +30,14 @@ proof fn nth_is_listed(days: [Day], calendar: Calendar, from: Int, at: Int, n: I
 
   first = calendar.first_day
   if at > 0 { count_grows(calendar, days[at - 1], from) }
-  if at < days.size { count_grows(calendar, from, days[at]) }
-  count_grows(calendar, from, calendar.last_day + 1)
-  count_grows(calendar, first, from)
-  prove if covers(calendar, from) { count_between(calendar, first, from) == at }
+
+  // The position is the number of business days before `from`, so the rest is subtraction.
+  prove if covers(calendar, from) { count_between(calendar, first, from) == at } by {
+    if at < days.size { count_grows(calendar, from, days[at]) }
+    count_grows(calendar, from, calendar.last_day + 1)
+  }
 
   count_grows(calendar, day, from)
-  count_grows(calendar, day, calendar.last_day + 1)
   if from <= day { counts_add_up(calendar, first, from, day + 1) }
-  if at + n - 1 < days.size {
-    count_grows(calendar, day, days[at + n - 1])
-    count_grows(calendar, days[at + n - 1], day)
-  }
+  if at + n - 1 < days.size { count_grows(calendar, day, days[at + n - 1]) }
 }
