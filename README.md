@@ -1,6 +1,6 @@
 # refile
 
-A Stet package that re-files open chargebacks from a retired reason-code book into its successor. A code that splits is resolved from transaction facts that you look up. A re-filed case keeps the later of its two deadlines, and a case that can't be settled goes on a review list with its reason.
+A Stet package that re-files open chargebacks from a retired reason-code book into its successor. A code that splits is resolved from transaction facts that you look up. A re-filed case keeps the later of its old deadline and the end of its new window, which depends on its stage of dispute and may be in business days. A case that can't be settled goes on a review list with its reason.
 
 ## Using it
 
@@ -57,8 +57,8 @@ It prints:
 
 demo/main.stet is a longer example, with calendar dates.
 
-- **The plan.** Each route is `:single("code")` or `:split(branches)`. `Plan.new` fails with a `PlanError` if the books have the same name, a code is listed or mapped twice, a route names a code that isn't in its book, a split has no branches, or a branch has no conditions or contradicts itself.
-- **Days** count from January 1, 1970, as `time.Date.day_number()` returns them. A code's own deadline is `opened_on + response_days`.
+- **The plan.** Each route is `:single("code")` or `:split(branches)`. `Plan.new` fails with a `PlanError` if the books have the same name, a code is listed or mapped twice, a route names a code that isn't in its book, a split has no branches, or a branch has no conditions or contradicts itself. It also fails if either book has a rolled or business window but no calendar, a business window of zero days, or a calendar that ends before it begins or has a seven-day weekend.
+- **Days** count from January 1, 1970, as `time.Date.day_number()` returns them.
 - **Facts** are true or false, and one that the lookup leaves out is unknown. A branch fits if all of its conditions hold.
 - **A split is settled** when the returned facts don't contradict each other and, however the others turned out, at least one branch would fit and all that fit would lead to the same successor. Only then is its case re-filed. So you can enter a table with a row for each combination, and needn't merge its rows.
 - **The lookup** is called once for each open case that needs its split resolved. It may read files or your own `readonly` ports. One that changes them doesn't compile, and nor does one that makes an HTTP request, even a GET. So fetch remote records before you migrate.
@@ -73,16 +73,93 @@ demo/main.stet is a longer example, with calendar dates.
 | `:lookup_failed(why)` | The lookup returned `:unavailable(why)`. |
 | `:wrong_book` | The case's `book` isn't the old book's name. So a second run can't re-file a case twice. |
 | `:unknown_code`, `:unmapped_code` | Its code isn't in the old book, or has no route. |
+| `:stage_before_opening` | Its stage started before it was opened. No facts are looked up. |
+| `:no_window(successor, stage)` | Its successor has no window for its stage. |
+| `:window_not_covered(successor)` | Its window needs a day that the new book's calendar doesn't cover, whatever its old deadline. |
 | `:duplicate_id` | Another case in the list, open or closed, has its id. |
 | `:deadline_out_of_range(successor)` | Its new deadline would be after the year 9999. |
+
+## Stages and business days
+
+```stet
+import acme/refile { Book, Calendar, Case, Code, Day, Plan, Route, Window }
+import time
+
+fn in_2027(month: time.Month, day: time.Day) -> Day {
+  time.Date { year: 2027, month, day }.day_number()
+}
+
+fn date(day: Day) -> time.Date { time.Date.from_day_number(day) }
+
+fn main() {
+  code = Code {
+    id: "13.2",
+    response_days: 10,
+    response_kind: :business,
+    pre_arbitration: Window { days: 30, kind: :rolled },
+  }
+
+  calendar = Calendar {
+    first_day: in_2027(1, 1),
+    last_day: in_2027(12, 31),
+    holidays: [in_2027(1, 1), in_2027(1, 18), in_2027(2, 15), in_2027(12, 24)],
+  }
+
+  old_book = Book { name: "2026", codes: [Code { id: "41", response_days: 30 }] }
+  new_book = Book { name: "2027", codes: [code], calendar }
+  plan = Plan.new(old_book, new_book, [Route { old_code: "41", target: :single("13.2") }])
+
+  first = Case {
+    id: "C1",
+    transaction: "T1",
+    book: "2026",
+    code: "41",
+    opened_on: in_2027(1, 7),
+    deadline: in_2027(2, 6),
+    status: :open,
+  }
+
+  cases = [
+    first,
+    Case { ..first, id: "C2", stage: :pre_arbitration(in_2027(1, 14)) },
+    Case { ..first, id: "C3", stage: :arbitration(in_2027(1, 14)) },
+  ]
+
+  report = refile.migrate(plan, cases, _ => :found([]))
+  for entry in report.refiled {
+    due = date(entry.after.deadline)
+    Console.print("{entry.after.id}: window ends {date(entry.window_end)}, due {due}")
+  }
+
+  for entry in report.review { Console.print("{entry.case.id}: {entry.reason}") }
+}
+```
+
+It prints:
+
+    C1: window ends 2027-01-22, due 2027-02-06
+    C2: window ends 2027-02-16, due 2027-02-16
+    C3: 13.2 has no window for arbitration
+
+- **A case's `stage`** is `:pre_arbitration(day)` or `:arbitration(day)`, with the day that it started. If you leave it out, it's `:first_response`, which starts on `opened_on`.
+- **A code's windows.** `response_days` and `response_kind` are its window for first response. It may have a `Window` for `pre_arbitration` and one for `arbitration`, so there's no way to give it two for one stage. A kind that you leave out is `:calendar`.
+- **A book's `calendar`** covers `first_day` to `last_day`, including both. Its `weekend` is `[:saturday, :sunday]` unless you give others, or `[]` for none. Its `holidays` may be in any order, repeated, on weekends or outside those days. Every other covered day is a business day. Only the new book's calendar and windows set deadlines.
+
+| A window of N days | It ends | The calendar has to cover |
+|-|-|-|
+| `:calendar` | N days after the stage's start | Nothing |
+| `:rolled` | On that day, or on the next business day if it isn't one | The Nth day to the end |
+| `:business` | On the Nth business day after the start, which never counts | The day after the start to the end |
 
 ## What's proved
 
 These hold for every plan and list of cases, whatever the lookup answers, and whether or not cases share a search.
 
 - Each open case that you pass comes out exactly once, either re-filed or for review, and nothing else gets on those lists. An id that's listed twice is never re-filed.
-- A re-filed case is under a code of the new book that its route leads to. Its deadline is the later of its old one and that code's, and only its book, code and deadline change.
-- Your lookup is called once for each open case that's under a split code of the old book and doesn't share its id, and about no other transaction. The `facts` on that case's entry are a whole answer that the lookup gave for its transaction. If the lookup failed or wasn't needed, there are none.
+- A re-filed case is under a code of the new book that its route leads to. Its deadline is the later of its old one and its entry's `window_end`, and only its book, code and deadline change.
+- That `window_end` is from that code's window for the case's own stage, counted from that stage's start as the table above says. A rolled or business one is the right business day of the new book's calendar, which covers every day that it needs. A case goes to review for the calendar only if there's no such day.
+- No calendar shortens a window: with one of N days, a re-filed case is due at least N days after its stage started. It's never due before it was opened, and a case whose stage started before then is never re-filed.
+- Your lookup is called once for each open case that's under a split code of the old book, doesn't share its id and has no stage that started before it was opened, and about no other transaction. The `facts` on that case's entry are a whole answer that the lookup gave for its transaction. If the lookup failed or wasn't needed, there are none.
 - A split is resolved only from those facts. They don't contradict each other, and no missing fact could have led to another successor, or to none.
 - A case whose split is settled never goes to review for missing facts, or for any other `:in_doubt` reason.
 - A case goes to review unchanged, and only for a reason that's true. If several apply, it's the first in NOTES.md's list. A reason names every contradicted or missing fact, once each, and no others.
@@ -95,13 +172,15 @@ These hold for every plan and list of cases, whatever the lookup answers, and wh
 
 **The compiler checks** that your lookup alters no records, and that a plan can't be changed, or made without `Plan.new`. test/misuse.sh tests that it refuses those.
 
-**These are only tested:** the order of the lookups, that cases which share a transaction each get the answer to their own call, the order of the names in a reason, which two codes a conflict names if there are more, which `PlanError` is given when several apply, and the wording of every message.
+**These are only tested:** the order of the lookups, that cases which share a transaction each get the answer to their own call, the order of the names in a reason, which two codes a conflict names if there are more, which `PlanError` is given when several apply, the wording of every message, and the defaults for a stage, a kind and a weekend that you leave out. tests/model.tests also compares deadlines with counting a day at a time, and test/readme.sh runs the examples on this page.
 
 `stet prove --list-claims` has two notes that aren't gaps. It calls the claims on `facts_asked`, `drop_wider` and `is_part_of` weak, because those shortcuts only affect speed, and are only tested to take effect. And it leaves the three `must` lines to a release, though `stet prove` also fails on code that breaks one.
 
 ## Speed
 
 Speed isn't proved. test/forty_facts.stet has time limits, and test/large.stet runs a million cases, which take about a second.
+
+`Plan.new` lists the new book's business days once, at 8 bytes each, so a long window costs no more than a short one. test/business_days.stet runs a million cases on a calendar of 10,000 years, which take under two seconds.
 
 If no branch fits outright and all those left lead to one successor, a case needs a search for a combination of facts that no branch fits. Within one call of `migrate`, cases share a search if the lookup says the same of the facts that their split asks about. Cases whose facts differ each have their own.
 
