@@ -138,7 +138,11 @@ pub fn migrate(plan: Plan, cases: [Case], lookup: readonly fn(Str) -> Answer) ->
   repeated = repeated_ids(cases)
   var searches = Searches.new()
   var report = Report { refiled: [], review: [], closed: [] }
-  for case in cases {
+  for at, case in cases {
+    // The prover can find these for itself, but only by a long search.
+    invariant keeps_order(report.refiled.map(entry => entry.before), cases[..at])
+    invariant keeps_order(report.review.map(entry => entry.case), cases[..at])
+
     match case.status {
       :closed => report.closed.push(case)
       :open if repeated.has(case.id) => report.review.push(Review { case, reason: :duplicate_id })
