@@ -1,7 +1,7 @@
 # Notes
 
 ## Open questions
-None.
+- What should happen to a case whose old deadline is after the cut-off? The cut-off ticket doesn't say. Re-filing it as due on the cut-off would take days from it, against rule 2, and keeping its deadline would break rule 10. So for now it goes to review unchanged, with a reason of its own that gives the cut-off, even if its window ends earlier. If the cut-off should override an old deadline, rule 2 and SPEC.md have to change.
 
 ## Rules that must always hold
 1. Every open case comes out exactly once: re-filed under one successor code, or on the review list with its reason.
@@ -12,7 +12,9 @@ None.
 6. Looking up facts never alters our records.
 7. A case is re-filed from a split only if no missing fact could have led to another successor, or to none.
 8. A case never goes to review for missing facts when its split is settled, as README.md defines that.
-9. A window's end is never guessed. It's from the successor's window for the case's own stage, and a rolled or business one ends on the right business day, using only days that the new book's calendar covers.
+9. A window's end is never guessed. It's from the successor's window for the case's own stage, and a rolled or business one ends on the right business day, using only days that the new book's calendar covers. A window that would end after the new book's cut-off ends on the cut-off instead.
+10. No re-filed case is due after the new book's cut-off.
+11. A cut-off never makes a deadline later than it would be without one.
 
 ## Other rules
 - A window runs from the day that the case's stage started, which for first response is the day that it was opened. Migration changes neither the stage nor that day, so a case that's overdue under both codes stays overdue.
@@ -20,6 +22,9 @@ None.
 - A business window needs the calendar to cover every day from the day after its start to its end, and a rolled one every day from the Nth to its end. Otherwise the case goes to review, whatever its old deadline.
 - A split is resolved without looking at windows, so a case goes to review if its successor has none for its stage, even if another successor has one.
 - A case whose stage started before it was opened goes to review, and no facts are looked up for it. The same day is fine.
+- Only the new book's cut-off counts. It applies to every code and stage, and may be any day, whether or not it's a business day or the calendar covers it. It never affects which successor is chosen, or which facts are looked up.
+- A case whose stage started after the cut-off goes to review, with any facts that were looked up. Starting on the cut-off is fine, and so is an old deadline on it.
+- A cut-off doesn't rescue a case from review. Its whole window still has to be covered by the calendar and end by the year 9999, even if the cut-off comes first.
 - A plan is refused if either book has a rolled or business window but no calendar, a business window of zero days, or a calendar that ends before it begins or has a seven-day weekend. That includes the old book, and codes that no route names.
 - A weekend day that's listed twice counts once.
 - A fact that's returned both ways always sends a split case to review, even if the split doesn't ask about it or is settled without it.
@@ -30,4 +35,4 @@ None.
 - The report has no JSON form.
 - Ids, codes, book names and fact names are compared exactly, so case and spaces matter.
 - A case's old deadline is taken as it's given, and isn't checked against the old book's response window.
-- If several reasons for review apply, the first of these is given: a duplicate id, the wrong book, an unknown code, an unmapped code, a stage that started before the case was opened, a failed lookup, contradictory facts, conflicting successors, missing facts, no successor that fits, no window for the stage, a window that the calendar doesn't cover, a deadline out of range.
+- If several reasons for review apply, the first of these is given: a duplicate id, the wrong book, an unknown code, an unmapped code, a stage that started before the case was opened, a failed lookup, contradictory facts, conflicting successors, missing facts, no successor that fits, no window for the stage, a window that the calendar doesn't cover, a deadline out of range, a stage that started after the cut-off, an old deadline after the cut-off.
