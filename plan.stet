@@ -21,7 +21,12 @@ internal fn Code.window(self, stage: Stage) -> Window? {
   }
 }
 
-pub data Book { name: Text, codes: List<Code>, calendar: Calendar? = none }
+pub data Book {
+  name: Text,
+  codes: List<Code>,
+  calendar: Calendar? = none,
+  cut_off: Day? = none,  // The last day for any response to a case that's re-filed into this book.
+}
 
 pub type Target = single(Text) | split(List<Branch>)
 

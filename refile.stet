@@ -6,6 +6,7 @@ must be proved
 must not panic
 must terminate
 
+import time
 import ./calendars
 import ./coverage { Searches }
 import ./plan as plans
@@ -69,6 +70,7 @@ pub type Reason =
   | no_window(successor: Text, stage: Stage)
   | window_not_covered(successor: Text)
   | deadline_out_of_range(successor: Text)
+  | stage_after_cut_off(cut_off: Day)
 
 Reason is Shown {
   fn text(self) -> Text {
@@ -83,6 +85,8 @@ Reason is Shown {
       :no_window(successor, stage) => "{successor} has no window for {stage.title()}"
       :window_not_covered(successor) => "the calendar doesn't cover its window under {successor}"
       :deadline_out_of_range(successor) => "its deadline under {successor} is after the year 9999"
+      :stage_after_cut_off(day) =>
+        "its stage started after the cut-off, {time.Date.from_day_number(day)}"
     }
   }
 }
@@ -235,6 +239,12 @@ fn file_under(plan: Plan, successor: Str, case: Case, take facts: List<Fact>) ->
   window_end = Day.of(end)
     else return :review(Review { case, reason: :deadline_out_of_range(successor), facts })
 
+  if book.cut_off is some(cut_off) {
+    if case.stage_started_on() > cut_off {
+      return :review(Review { case, reason: :stage_after_cut_off(cut_off), facts })
+    }
+  }
+
   deadline = max(case.deadline, window_end)
   after = Case { ..case, book: book.name, code: successor, deadline }
   :refiled(Refiled { before: case, after, window_end, facts })
@@ -339,6 +349,7 @@ spec fn has_true_reason(plan: Plan, entry: Review) -> Bool {
       and window_under(plan, successor, case) is some(window)
       and window.kind == :calendar
       and start_of_stage(case) + window.days > 2_932_896  // 9999-12-31
+    :stage_after_cut_off(day) => plan.new_book.cut_off == day and start_of_stage(case) > day
   }
 }
 
@@ -363,6 +374,18 @@ spec fn has_no_earlier_reason(plan: Plan, entry: Review) -> Bool {
         and route.target is :split(branches)
         and splits.is_first_doubt(doubt, entry.facts, branches)
     }
+    :stage_after_cut_off(_) => is_in_order and has_a_window_end(plan, case, entry.facts)
+  }
+}
+
+// The facts lead to a successor whose whole window for this case ends on a day that's in range.
+spec fn has_a_window_end(plan: Plan, case: Case, facts: [Fact]) -> Bool {
+  any successor: Text {
+    leads_to(plan, case.code, facts, successor)
+      and window_under(plan, successor, case) is some(window)
+      and any end: Day {
+        windows.ends_on(window, start_of_stage(case), plan.new_book.calendar, end)
+      }
   }
 }
 
@@ -383,6 +406,7 @@ spec fn reports_the_lookup(plan: Plan, entry: Review) -> Bool {
     :lookup_failed(why) => was_unavailable(entry.case.transaction, why) and entry.facts.size == 0
     :in_doubt(_) | :no_window(_, _) | :window_not_covered(_) | :deadline_out_of_range(_) =>
       has_looked_up_facts(plan, entry.case, entry.facts)
+    :stage_after_cut_off(_) => has_looked_up_facts(plan, entry.case, entry.facts)
     :duplicate_id | :wrong_book | :unknown_code | :unmapped_code | :stage_before_opening =>
       entry.facts.size == 0
   }

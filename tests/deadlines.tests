@@ -44,7 +44,7 @@ fn with_first_window(id: Str, days: Size, kind: WindowKind) -> Book {
 
 // Code 41 goes to 13.2, 83 is split, and 99 has no route. The old book's windows and calendar
 // would give other deadlines, if they were ever used.
-fn plan_for(book: Book) -> Plan {
+fn plan_for(book: Book, old_cut_off: Day? = none) -> Plan {
   window = Window { days: 99 }
   codes = ["41", "83", "99"].map(id => Code {
     id,
@@ -59,7 +59,7 @@ fn plan_for(book: Book) -> Plan {
   ]
 
   calendar = Calendar { first_day: day("2026-01-01"), last_day: day("2028-12-31"), weekend: [] }
-  Plan.new(Book { name: "old", codes, calendar }, book, [
+  Plan.new(Book { name: "old", codes, calendar, cut_off: old_cut_off }, book, [
     Route { old_code: "41", target: :single("13.2") },
     Route { old_code: "83", target: :split(branches) },
   ])
@@ -228,4 +228,50 @@ test "the new book can't borrow the old one's calendar, or give zero business da
 test "a caller can compare plans" {
   expect plan_for(new_book) == plan_for(new_book)
   expect plan_for(new_book) != plan_for(with_first_window("13.2", 10, :rolled))
+}
+
+fn cut_off_on(date: Str) -> Book { Book { ..new_book, cut_off: day(date) } }
+
+const february_12 = day("2027-02-12")
+const cut_book = cut_off_on("2027-02-12")
+
+test "a case whose stage started after the cut-off goes to review" {
+  case = each(
+    open_case("41", "2026-11-02", "2027-01-05", :pre_arbitration(day("2027-02-13"))),
+    open_case("41", "2027-02-13", "2027-01-05"),
+  )
+
+  expect without_lookup(case, cut_book) == in_review(case, :stage_after_cut_off(february_12))
+}
+
+test "the cut-off ranks after a split's doubts and a missing window, and its facts are kept" {
+  case = open_case("83", "2026-10-01", "2027-01-14", :arbitration(day("2027-02-15")))
+  expect with_answer(case, :found([present]), cut_book)
+    == in_review(case, :stage_after_cut_off(february_12), [present])
+  expect with_answer(case, :found([absent]), cut_book)
+    == in_review(case, :no_window("10.4", case.stage), [absent])
+  expect with_answer(case, :found([]), cut_book)
+    == in_review(case, :in_doubt(:missing_facts(["card_present"])))
+  expect with_answer(case, :unavailable("down"), cut_book)
+    == in_review(case, :lookup_failed("down"))
+}
+
+test "the calendar has to cover a whole window, wherever the cut-off is" {
+  book = cut_off_on(each("2027-12-23", "2027-12-16"))
+  case = open_case("41", "2027-12-17", "2027-12-20")
+  expect without_lookup(case, book) == in_review(case, :window_not_covered("13.2"))
+}
+
+test "a window that ends after the year 9999 is out of range, wherever the cut-off is" {
+  book = cut_off_on(each("9999-12-31", "2027-02-12"))
+  case = open_case("83", "9999-12-22", "9999-12-23")
+  expect with_answer(case, :found([present]), book)
+    == in_review(case, :deadline_out_of_range("10.3"), [present])
+}
+
+test "the old book's cut-off doesn't count" {
+  plan = plan_for(new_book, each(none, some(february_12), some(day("2027-01-01"))))
+  case = open_case("83", "2027-01-07", "2027-02-06")
+  expect refile.migrate(plan, [case], _ => :found([absent]))
+    == refiled(case, "10.4", "2027-02-21", [absent])
 }
