@@ -71,6 +71,7 @@ pub type Reason =
   | window_not_covered(successor: Text)
   | deadline_out_of_range(successor: Text)
   | stage_after_cut_off(cut_off: Day)
+  | deadline_after_cut_off(cut_off: Day)  // It can't keep its old deadline and meet the cut-off.
 
 Reason is Shown {
   fn text(self) -> Text {
@@ -87,6 +88,8 @@ Reason is Shown {
       :deadline_out_of_range(successor) => "its deadline under {successor} is after the year 9999"
       :stage_after_cut_off(day) =>
         "its stage started after the cut-off, {time.Date.from_day_number(day)}"
+      :deadline_after_cut_off(day) =>
+        "its old deadline is after the cut-off, {time.Date.from_day_number(day)}"
     }
   }
 }
@@ -243,6 +246,11 @@ fn file_under(plan: Plan, successor: Str, case: Case, take facts: List<Fact>) ->
     if case.stage_started_on() > cut_off {
       return :review(Review { case, reason: :stage_after_cut_off(cut_off), facts })
     }
+
+    // Re-filing it would either take days from it, or leave it due after the cut-off.
+    if case.deadline > cut_off {
+      return :review(Review { case, reason: :deadline_after_cut_off(cut_off), facts })
+    }
   }
 
   deadline = max(case.deadline, window_end)
@@ -350,6 +358,7 @@ spec fn has_true_reason(plan: Plan, entry: Review) -> Bool {
       and window.kind == :calendar
       and start_of_stage(case) + window.days > 2_932_896  // 9999-12-31
     :stage_after_cut_off(day) => plan.new_book.cut_off == day and start_of_stage(case) > day
+    :deadline_after_cut_off(day) => plan.new_book.cut_off == day and case.deadline > day
   }
 }
 
@@ -375,6 +384,8 @@ spec fn has_no_earlier_reason(plan: Plan, entry: Review) -> Bool {
         and splits.is_first_doubt(doubt, entry.facts, branches)
     }
     :stage_after_cut_off(_) => is_in_order and has_a_window_end(plan, case, entry.facts)
+    :deadline_after_cut_off(day) =>
+      is_in_order and has_a_window_end(plan, case, entry.facts) and start_of_stage(case) <= day
   }
 }
 
@@ -406,7 +417,8 @@ spec fn reports_the_lookup(plan: Plan, entry: Review) -> Bool {
     :lookup_failed(why) => was_unavailable(entry.case.transaction, why) and entry.facts.size == 0
     :in_doubt(_) | :no_window(_, _) | :window_not_covered(_) | :deadline_out_of_range(_) =>
       has_looked_up_facts(plan, entry.case, entry.facts)
-    :stage_after_cut_off(_) => has_looked_up_facts(plan, entry.case, entry.facts)
+    :stage_after_cut_off(_) | :deadline_after_cut_off(_) =>
+      has_looked_up_facts(plan, entry.case, entry.facts)
     :duplicate_id | :wrong_book | :unknown_code | :unmapped_code | :stage_before_opening =>
       entry.facts.size == 0
   }

@@ -379,4 +379,5 @@ test message {
   :window_not_covered("A")                     => "the calendar doesn't cover its window under A"
   :deadline_out_of_range("A")                  => "its deadline under A is after the year 9999"
   :stage_after_cut_off(20_861)                 => "its stage started after the cut-off, 2027-02-12"
+  :deadline_after_cut_off(20_861)              => "its old deadline is after the cut-off, 2027-02-12"
 }

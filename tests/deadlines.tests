@@ -275,3 +275,30 @@ test "the old book's cut-off doesn't count" {
   expect refile.migrate(plan, [case], _ => :found([absent]))
     == refiled(case, "10.4", "2027-02-21", [absent])
 }
+
+test "a case that's already due after the cut-off goes to review, wherever its window ends" {
+  // Under 10.3 its window ends before the cut-off, and under 10.4 after it.
+  facts = [each(present, absent)]
+  case = open_case("83", "2027-01-07", each("2027-02-13", "9999-12-31"))
+  expect with_answer(case, :found(facts), cut_book)
+    == in_review(case, :deadline_after_cut_off(february_12), facts)
+
+  closed = Case { ..case, status: :closed }
+  expect without_lookup(closed, cut_book) == Report { refiled: [], review: [], closed: [closed] }
+}
+
+test "an old deadline may be on the cut-off" {
+  entry = without_lookup(open_case("41", "2027-01-07", "2027-02-12"), cut_book).refiled[0]
+  expect (entry.after.deadline, entry.window_end) == (february_12, day("2027-01-22"))
+}
+
+test "an old deadline after the cut-off ranks last of all" {
+  (opened_on, reason) = each(
+    ("2027-12-17", Reason.window_not_covered("13.2")),
+    ("2027-02-13", Reason.stage_after_cut_off(february_12)),
+    ("2027-02-12", Reason.deadline_after_cut_off(february_12)),
+  )
+
+  case = open_case("41", opened_on, "2027-12-20")
+  expect without_lookup(case, cut_book) == in_review(case, reason)
+}
