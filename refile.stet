@@ -55,7 +55,7 @@ fn Case.stage_started_on(self) -> Day {
 pub type Answer = found(List<Fact>) | unavailable(Text)
 
 // The facts are those that the lookup returned. There are none if it failed or wasn't asked.
-// The new deadline is the later of the old one and window_end.
+// The new deadline is the later of the old one and window_end, which is never after the cut-off.
 pub data Refiled { before: Case, after: Case, window_end: Day, facts: List<Fact> }
 pub data Review { case: Case, reason: Reason, facts: List<Fact> = [] }
 
@@ -130,7 +130,7 @@ pub fn migrate(plan: Plan, cases: [Case], lookup: readonly fn(Str) -> Answer) ->
   claim every entry in result.refiled { entry.after.deadline >= entry.before.deadline }
   claim every entry in result.refiled { plans.lists(plan.new_book, entry.after.code) }
 
-  // No calendar can shorten a window, and no deadline is before its case was opened.
+  // Only the cut-off can shorten a window, and no deadline is before its case was opened.
   claim every entry in result.refiled { has_its_full_time(plan, entry.after) }
 
   // A second run never re-files a case again, or says that its new code is at fault.
@@ -239,7 +239,7 @@ fn file_under(plan: Plan, successor: Str, case: Case, take facts: List<Fact>) ->
   end = plan.window_end(window, case.stage_started_on())
     else return :review(Review { case, reason: :window_not_covered(successor), facts })
 
-  window_end = Day.of(end)
+  var window_end = Day.of(end)
     else return :review(Review { case, reason: :deadline_out_of_range(successor), facts })
 
   if book.cut_off is some(cut_off) {
@@ -251,6 +251,8 @@ fn file_under(plan: Plan, successor: Str, case: Case, take facts: List<Fact>) ->
     if case.deadline > cut_off {
       return :review(Review { case, reason: :deadline_after_cut_off(cut_off), facts })
     }
+
+    window_end = min(window_end, cut_off)
   }
 
   deadline = max(case.deadline, window_end)
@@ -288,6 +290,16 @@ spec fn window_under(plan: Plan, successor: Str, case: Case) -> Window? {
   plans.window_for(case.stage, code)
 }
 
+// This is where that window would end if there were no cut-off.
+spec fn whole_window_ends_on(plan: Plan, successor: Str, case: Case, end: Int) -> Bool {
+  window_under(plan, successor, case) is some(window)
+    and windows.ends_on(window, start_of_stage(case), plan.new_book.calendar, end)
+}
+
+spec fn is_after_cut_off(plan: Plan, day: Int) -> Bool {
+  plan.new_book.cut_off is some(cut_off) and day > cut_off
+}
+
 spec fn is_refiled_rightly(plan: Plan, entry: Refiled) -> Bool {
   before = entry.before
   after = entry.after
@@ -298,13 +310,18 @@ spec fn is_refiled_rightly(plan: Plan, entry: Refiled) -> Bool {
     and leads_to(plan, before.code, entry.facts, after.code)
     and after.deadline == max(before.deadline, entry.window_end)
     and not starts_too_early(before)
-    and window_under(plan, after.code, before) is some(window)
-    and windows.ends_on(window, start_of_stage(before), plan.new_book.calendar, entry.window_end)
+    and not is_after_cut_off(plan, start_of_stage(before))
+    and any end: Day {
+      whole_window_ends_on(plan, after.code, before, end)
+        and entry.window_end
+          == if is_after_cut_off(plan, end) { plan.new_book.cut_off } else { end }
+    }
 }
 
 spec fn has_its_full_time(plan: Plan, case: Case) -> Bool {
   window_under(plan, case.code, case) is some(window)
-    and case.deadline >= start_of_stage(case) + window.days
+    and (case.deadline >= start_of_stage(case) + window.days
+      or plan.new_book.cut_off == case.deadline)
     and case.deadline >= case.opened_on
 }
 
@@ -393,10 +410,7 @@ spec fn has_no_earlier_reason(plan: Plan, entry: Review) -> Bool {
 spec fn has_a_window_end(plan: Plan, case: Case, facts: [Fact]) -> Bool {
   any successor: Text {
     leads_to(plan, case.code, facts, successor)
-      and window_under(plan, successor, case) is some(window)
-      and any end: Day {
-        windows.ends_on(window, start_of_stage(case), plan.new_book.calendar, end)
-      }
+      and any end: Day { whole_window_ends_on(plan, successor, case, end) }
   }
 }
 

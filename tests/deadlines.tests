@@ -302,3 +302,43 @@ test "an old deadline after the cut-off ranks last of all" {
   case = open_case("41", opened_on, "2027-12-20")
   expect without_lookup(case, cut_book) == in_review(case, reason)
 }
+
+test "a window that would end after the cut-off ends on it" {
+  case = open_case("83", "2027-01-07", "2027-02-06")
+  expect with_answer(case, :found([absent]), cut_book)
+    == refiled(case, "10.4", "2027-02-12", [absent])
+}
+
+test "a window may end on the cut-off, but not a day later" {
+  (opened_on, due) =
+    each(("2026-12-28", "2027-02-11"), ("2026-12-29", "2027-02-12"), ("2026-12-30", "2027-02-12"))
+  case = open_case("83", opened_on, "2027-01-27")
+  expect with_answer(case, :found([absent]), cut_book) == refiled(case, "10.4", due, [absent])
+}
+
+test "a window that ends before the cut-off is left alone, and a later old deadline is kept" {
+  before = open_case("41", "2027-01-07", "2027-02-06")
+  after = Case { ..before, book: "new", code: "13.2" }
+  expect without_lookup(before, cut_book).refiled
+    == [Refiled { before, after, window_end: day("2027-01-22"), facts: [] }]
+}
+
+test "a business window ends on the cut-off, even on a weekend or a holiday" {
+  case = open_case("41", "2027-02-01", "2027-02-05")
+  expect without_lookup(case) == refiled(case, "13.2", "2027-02-16")
+
+  cut_off = each("2027-02-12", "2027-02-13", "2027-02-15")
+  expect without_lookup(case, cut_off_on(cut_off)) == refiled(case, "13.2", cut_off)
+}
+
+test "a later stage's rolled window ends on the cut-off, even if it started that day" {
+  stage = Stage.pre_arbitration(day(each("2027-01-14", "2027-02-12")))
+  case = open_case("41", "2026-11-02", "2027-01-05", stage)
+  expect without_lookup(case, cut_book) == refiled(case, "13.2", "2027-02-12")
+}
+
+test "the calendar needn't cover the cut-off" {
+  case = open_case("41", "2026-11-02", "2026-12-15", :pre_arbitration(day("2026-12-10")))
+  expect without_lookup(case, cut_off_on("2026-12-20")) == refiled(case, "13.2", "2026-12-20")
+  expect without_lookup(case, cut_off_on("2028-06-01")) == refiled(case, "13.2", "2027-01-11")
+}
