@@ -38,7 +38,7 @@ fn walk(window: Window, start: Int, calendar: Calendar) -> Int? {
 
 type Expected = ends(Int) | review(Reason)
 
-fn by_hand(case: Case, code: Code, calendar: Calendar) -> Expected {
+fn by_hand(case: Case, code: Code, calendar: Calendar, cut_off: Day?) -> Expected {
   (start, given) = match case.stage {
     :first_response =>
       (case.opened_on, some(Window { days: code.response_days, kind: code.response_kind }))
@@ -49,7 +49,10 @@ fn by_hand(case: Case, code: Code, calendar: Calendar) -> Expected {
   if start < case.opened_on { return :review(:stage_before_opening) }
   window = given else return :review(:no_window(code.id, case.stage))
   end = walk(window, start, calendar) else return :review(:window_not_covered(code.id))
-  :ends(end)
+  last_day = cut_off else return :ends(end)
+  if start > last_day { return :review(:stage_after_cut_off(last_day)) }
+  if case.deadline > last_day { return :review(:deadline_after_cut_off(last_day)) }
+  :ends(if end > last_day { last_day } else { end })
 }
 
 fn window_of(drawn: DrawnWindow) -> Window { Window { days: drawn.days, kind: drawn.kind } }
@@ -81,7 +84,9 @@ test "deadlines agree with counting on a wall calendar" (
   drawn: DrawnCalendar,
   opened_on: NearDay,
   deadline: NearDay,
+  drawn_cut_off: NearDay,
 ) {
+  cut_off = each(none, some(Day(drawn_cut_off)))
   calendar = Calendar {
     first_day: drawn.first_day,
     last_day: drawn.first_day + drawn.days,
@@ -104,7 +109,7 @@ test "deadlines agree with counting on a wall calendar" (
     or drawn_code.arbitration == zero
 
   old_book = Book { name: "old", codes: [Code { id: "41", response_days: 30 }] }
-  new_book = Book { name: "new", codes: [code], calendar }
+  new_book = Book { name: "new", codes: [code], calendar, cut_off }
   plan = Plan.new(old_book, new_book, [Route { old_code: "41", target: :single("A") }]) catch _ {
     expect is_refused
     return
@@ -115,7 +120,7 @@ test "deadlines agree with counting on a wall calendar" (
   var refiled = List<(Case, Int)>(), review = List<(Case, Reason)>()
   cases = cases_around(calendar, opened_on, deadline)
   for case in cases {
-    match by_hand(case, code, calendar) {
+    match by_hand(case, code, calendar, cut_off) {
       :ends(end) => refiled.push(
         (Case { ..case, book: "new", code: "A", deadline: Day(max(deadline, end)) }, end)
       )
