@@ -133,6 +133,9 @@ pub fn migrate(plan: Plan, cases: [Case], lookup: readonly fn(Str) -> Answer) ->
   // Only the cut-off can shorten a window, and no deadline is before its case was opened.
   claim every entry in result.refiled { has_its_full_time(plan, entry.after) }
 
+  // No one is given a date on which the network no longer takes a response.
+  claim every entry in result.refiled { not is_after_cut_off(plan, entry.after.deadline) }
+
   // A second run never re-files a case again, or says that its new code is at fault.
   claim every entry in result.refiled {
     entry.after.book == plan.new_book.name and entry.before.book != plan.new_book.name
@@ -243,6 +246,7 @@ fn file_under(plan: Plan, successor: Str, case: Case, take facts: List<Fact>) ->
     else return :review(Review { case, reason: :deadline_out_of_range(successor), facts })
 
   if book.cut_off is some(cut_off) {
+    proof window_has_an_end(plan, case, facts, successor, window_end)
     if case.stage_started_on() > cut_off {
       return :review(Review { case, reason: :stage_after_cut_off(cut_off), facts })
     }
@@ -412,6 +416,12 @@ spec fn has_a_window_end(plan: Plan, case: Case, facts: [Fact]) -> Bool {
     leads_to(plan, case.code, facts, successor)
       and any end: Day { whole_window_ends_on(plan, successor, case, end) }
   }
+}
+
+// Gives the prover the successor and the day that has_a_window_end asks for.
+proof fn window_has_an_end(plan: Plan, case: Case, facts: [Fact], successor: Str, end: Day) {
+  require whole_window_ends_on(plan, successor, case, end)
+  claim if leads_to(plan, case.code, facts, successor) { has_a_window_end(plan, case, facts) }
 }
 
 spec fn was_found(transaction: Str, facts: [Fact]) -> Bool {
