@@ -3,7 +3,8 @@
 // A function that takes a closure is proved for the closures that it's given. This one asks a port
 // that promises nothing, so it stands for a lookup that may answer anything, and differently each
 // time.
-import ./refile { Answer, Case, Fact, Plan, Report, needs_facts }
+import ./coverage { Searches }
+import ./refile { Answer, Book, Case, Fact, Plan, Report, needs_facts }
 
 pub port AnyRecords {
   facts_of(transaction: Str) readonly -> Answer
@@ -39,6 +40,34 @@ pub fn migrate_with_any_lookup(plan: Plan, cases: [Case]) -> Report {
   claim terminates
 
   refile.migrate(plan, cases, transaction => AnyRecords.facts_of(transaction))
+}
+
+// Decides one case with a cut-off and without, on the same answer from the lookup. The cut-off
+// never makes its deadline later, changes its successor or its facts, or saves it from review.
+pub fn a_cut_off_never_delays(
+  cut: Plan,
+  whole: Plan,
+  case: Case,
+  answer: Answer,
+  searches: Searches,
+) -> Bool {
+  proved require identical(whole.old_book, cut.old_book) and identical(whole.mapping, cut.mapping)
+  proved require identical(whole.new_book, Book { ..cut.new_book, cut_off: none })
+  claim result
+
+  var first = copy searches, second = copy searches
+  with_it = refile.decide(cut, case, _ => answer, edit first)
+  without_it = refile.decide(whole, case, _ => answer, edit second)
+
+  match (with_it, without_it) {
+    (:refiled(entry), :refiled(other)) => entry.after.deadline <= other.after.deadline
+      and entry.after.code == other.after.code
+      and entry.facts == other.facts
+    (:review(entry), :refiled(other)) => entry.facts == other.facts
+      and entry.reason is :stage_after_cut_off(_) | :deadline_after_cut_off(_)
+    (:review(entry), :review(other)) => entry == other
+    (:refiled(_), :review(_)) => false
+  }
 }
 
 spec fn records_gave(case: Case, facts: [Fact]) -> Bool {

@@ -183,9 +183,9 @@ fn repeated_ids(cases: [Case]) -> Set<Text> {
   repeated
 }
 
-type Outcome = refiled(Refiled) | review(Review)
+internal type Outcome = refiled(Refiled) | review(Review)
 
-fn decide(
+internal fn decide(
   plan: Plan,
   case: Case,
   lookup: readonly fn(Str) -> Answer,
@@ -197,6 +197,7 @@ fn decide(
   }
 
   claim if result is :refiled(entry) { has_its_full_time(plan, entry.after) }
+  claim if result is :refiled(entry) { not is_after_cut_off(plan, entry.after.deadline) }
   claim if result is :review(entry) { has_no_earlier_reason(plan, entry) }
   claim ask.calls.size == if reaches_a_split(plan, case) { 1 } else { 0 }
   claim if result is :refiled(entry) { has_looked_up_facts(plan, entry.before, entry.facts) }
@@ -412,9 +413,9 @@ spec fn has_no_earlier_reason(plan: Plan, entry: Review) -> Bool {
 
 // The facts lead to a successor whose whole window for this case ends on a day that's in range.
 spec fn has_a_window_end(plan: Plan, case: Case, facts: [Fact]) -> Bool {
-  any successor: Text {
-    leads_to(plan, case.code, facts, successor)
-      and any end: Day { whole_window_ends_on(plan, successor, case, end) }
+  any code in plan.new_book.codes {
+    leads_to(plan, case.code, facts, code.id)
+      and any end: Day { whole_window_ends_on(plan, code.id, case, end) }
   }
 }
 
