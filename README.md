@@ -1,6 +1,6 @@
 # refile
 
-A Stet package that re-files open chargebacks from a retired reason-code book into its successor. A code that splits is resolved from transaction facts that you look up. A re-filed case keeps the later of its old deadline and the end of its new window, which depends on its stage of dispute and may be in business days. A case that can't be settled goes on a review list with its reason.
+A Stet package that re-files open chargebacks from a retired reason-code book into its successor. A code that splits is resolved from transaction facts that you look up. A re-filed case keeps the later of its old deadline and the end of its new window, which depends on its stage of dispute, may be in business days, and stops at the new book's cut-off day if it has one. A case that can't be settled goes on a review list with its reason.
 
 ## Using it
 
@@ -77,7 +77,9 @@ demo/main.stet is a longer example, with calendar dates.
 | `:no_window(successor, stage)` | Its successor has no window for its stage. |
 | `:window_not_covered(successor)` | Its window needs a day that the new book's calendar doesn't cover, whatever its old deadline. |
 | `:duplicate_id` | Another case in the list, open or closed, has its id. |
-| `:deadline_out_of_range(successor)` | Its new deadline would be after the year 9999. |
+| `:deadline_out_of_range(successor)` | Its new deadline would be after the year 9999, if there were no cut-off. |
+| `:stage_after_cut_off(cut_off)` | Its stage started after the new book's cut-off. |
+| `:deadline_after_cut_off(cut_off)` | Its old deadline is after that cut-off, so it can't keep one and meet the other. |
 
 ## Stages and business days
 
@@ -151,14 +153,74 @@ It prints:
 | `:rolled` | On that day, or on the next business day if it isn't one | The Nth day to the end |
 | `:business` | On the Nth business day after the start, which never counts | The day after the start to the end |
 
+## A cut-off day
+
+If the network sets a last day for any response to a carried-over case, give it as the new book's `cut_off`.
+
+```stet
+import acme/refile { Book, Case, Code, Day, Plan, Route }
+import time
+
+fn in_2027(month: time.Month, day: time.Day) -> Day {
+  time.Date { year: 2027, month, day }.day_number()
+}
+
+fn main() {
+  old_book = Book { name: "2026", codes: [Code { id: "83", response_days: 30 }] }
+  new_book = Book {
+    name: "2027",
+    codes: [Code { id: "10.4", response_days: 45 }],
+    cut_off: in_2027(2, 12),
+  }
+
+  plan = Plan.new(old_book, new_book, [Route { old_code: "83", target: :single("10.4") }])
+
+  first = Case {
+    id: "C1",
+    transaction: "T1",
+    book: "2026",
+    code: "83",
+    opened_on: in_2027(1, 7),
+    deadline: in_2027(2, 6),
+    status: :open,
+  }
+
+  cases = [
+    first,
+    Case { ..first, id: "C2", opened_on: in_2027(2, 13), deadline: in_2027(3, 15) },
+    Case { ..first, id: "C3", opened_on: in_2027(1, 20), deadline: in_2027(2, 19) },
+  ]
+
+  report = refile.migrate(plan, cases, _ => :found([]))
+  for entry in report.refiled {
+    Console.print("{entry.after.id}: due {time.Date.from_day_number(entry.after.deadline)}")
+  }
+
+  for entry in report.review { Console.print("{entry.case.id}: {entry.reason}") }
+}
+```
+
+It prints:
+
+    C1: due 2027-02-12
+    C2: its stage started after the cut-off, 2027-02-12
+    C3: its old deadline is after the cut-off, 2027-02-12
+
+- **The cut-off** applies to every code and stage. It may be any day, whether or not it's a business day or the calendar covers it. The old book's is ignored.
+- **A window that would end after it** ends on it instead. That day is the entry's `window_end`, and the case is due then.
+- **A case goes to review** if its stage started after the cut-off, or its old deadline is after it. The day itself is fine for both. The entry's `case` is unchanged, so work to the day in its reason, and not to its old `deadline`.
+- **Those two reasons rank last.** A case that would go to review without the cut-off still does, for the same reason. So the calendar has to cover a whole window, even the days after the cut-off.
+
 ## What's proved
 
 These hold for every plan and list of cases, whatever the lookup answers, and whether or not cases share a search.
 
 - Each open case that you pass comes out exactly once, either re-filed or for review, and nothing else gets on those lists. An id that's listed twice is never re-filed.
 - A re-filed case is under a code of the new book that its route leads to. Its deadline is the later of its old one and its entry's `window_end`, and only its book, code and deadline change.
-- That `window_end` is from that code's window for the case's own stage, counted from that stage's start as the table above says. A rolled or business one is the right business day of the new book's calendar, which covers every day that it needs. A case goes to review for the calendar only if there's no such day.
-- No calendar shortens a window: with one of N days, a re-filed case is due at least N days after its stage started. It's never due before it was opened, and a case whose stage started before then is never re-filed.
+- That `window_end` is from that code's window for the case's own stage, counted from that stage's start as the table above says. A rolled or business one is the right business day of the new book's calendar, which covers every day that it needs. A case goes to review for the calendar only if there's no such day. If the window would end after the new book's cut-off, `window_end` is the cut-off instead.
+- No re-filed case is due after the new book's cut-off, or has a stage that started after it.
+- Given the same answer from the lookup, a cut-off never makes a case's deadline later than it would be without one, or changes its successor or its `facts`. A case that would go to review without it still does, for the same reason.
+- No calendar shortens a window: with one of N days, a re-filed case is due at least N days after its stage started, or else on the cut-off. It's never due before it was opened, and a case whose stage started before then is never re-filed.
 - Your lookup is called once for each open case that's under a split code of the old book, doesn't share its id and has no stage that started before it was opened, and about no other transaction. The `facts` on that case's entry are a whole answer that the lookup gave for its transaction. If the lookup failed or wasn't needed, there are none.
 - A split is resolved only from those facts. They don't contradict each other, and no missing fact could have led to another successor, or to none.
 - A case whose split is settled never goes to review for missing facts, or for any other `:in_doubt` reason.
@@ -172,7 +234,7 @@ These hold for every plan and list of cases, whatever the lookup answers, and wh
 
 **The compiler checks** that your lookup alters no records, and that a plan can't be changed, or made without `Plan.new`. test/misuse.sh tests that it refuses those.
 
-**These are only tested:** the order of the lookups, that cases which share a transaction each get the answer to their own call, the order of the names in a reason, which two codes a conflict names if there are more, which `PlanError` is given when several apply, the wording of every message, and the defaults for a stage, a kind and a weekend that you leave out. tests/model.tests also compares deadlines with counting a day at a time, and test/readme.sh runs the examples on this page.
+**These are only tested:** the order of the lookups, that cases which share a transaction each get the answer to their own call, the order of the names in a reason, which two codes a conflict names if there are more, which `PlanError` is given when several apply, the wording of every message, and the defaults for a stage, a kind, a weekend and a cut-off that you leave out. tests/model.tests also compares deadlines with counting a day at a time, and test/readme.sh runs the examples on this page.
 
 `stet prove --list-claims` has two notes that aren't gaps. It calls the claims on `facts_asked`, `drop_wider` and `is_part_of` weak, because those shortcuts only affect speed, and are only tested to take effect. And it leaves the three `must` lines to a release, though `stet prove` also fails on code that breaks one.
 
