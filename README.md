@@ -208,7 +208,7 @@ It prints:
 
 - **The cut-off** applies to every code and stage. It may be any day, whether or not it's a business day or the calendar covers it. The old book's is ignored.
 - **A window that would end after it** ends on it instead. That day is the entry's `window_end`, and the case is due then.
-- **A case goes to review** if its stage started after the cut-off, or its old deadline is after it. The day itself is fine for both. The entry's `case` is unchanged, so work to the day in its reason, and not to its old `deadline`.
+- **A case goes to review** if its stage started after the cut-off, or its old deadline is after it. The day itself is fine for both. A case that's in review, for any reason, is unchanged, so its `deadline` may be after the cut-off.
 - **Those two reasons rank last.** A case that would go to review without the cut-off still does, for the same reason. So the calendar has to cover a whole window, even the days after the cut-off.
 
 ## What's proved
