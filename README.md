@@ -71,7 +71,7 @@ demo/main.stet is a longer example, with calendar dates.
 | `:in_doubt(:conflicting_successors(a, b))` | The facts fit branches to two different codes. |
 | `:in_doubt(:no_successor_fits)` | The facts rule out every branch. |
 | `:lookup_failed(why)` | The lookup returned `:unavailable(why)`. |
-| `:wrong_book` | The case's `book` isn't the old book's name. So a second run can't re-file a case twice. |
+| `:wrong_book` | The case's `book` isn't the old book's name. A re-filed case that you pass to a second run gets this reason. |
 | `:unknown_code`, `:unmapped_code` | Its code isn't in the old book, or has no route. |
 | `:stage_before_opening` | Its stage started before it was opened. No facts are looked up. |
 | `:no_window(successor, stage)` | Its successor has no window for its stage. |
@@ -213,22 +213,33 @@ It prints:
 
 ## What's proved
 
-These hold for every plan and list of cases, whatever the lookup answers, and whether or not cases share a search.
+These hold for every plan and list of cases, whatever the lookup answers.
 
+**Where each case goes**
 - Each open case that you pass comes out exactly once, either re-filed or for review, and nothing else gets on those lists. An id that's listed twice is never re-filed.
-- A re-filed case is under a code of the new book that its route leads to. Its deadline is the later of its old one and its entry's `window_end`, and only its book, code and deadline change.
-- That `window_end` is from that code's window for the case's own stage, counted from that stage's start as the table above says. A rolled or business one is the right business day of the new book's calendar, which covers every day that it needs. A case goes to review for the calendar only if there's no such day. If the window would end after the new book's cut-off, `window_end` is the cut-off instead.
-- No re-filed case is due after the new book's cut-off, or has a stage that started after it.
-- Given the same answer from the lookup, a cut-off never makes a case's deadline later than it would be without one, or changes its successor or its `facts`. A case that would go to review without it still does, for the same reason.
-- No calendar shortens a window: with one of N days, a re-filed case is due at least N days after its stage started, or else on the cut-off. It's never due before it was opened, and a case whose stage started before then is never re-filed.
-- Your lookup is called once for each open case that's under a split code of the old book, doesn't share its id and has no stage that started before it was opened, and about no other transaction. The `facts` on that case's entry are a whole answer that the lookup gave for its transaction. If the lookup failed or wasn't needed, there are none.
+- A re-filed case is under a code of the new book that its route leads to. Only its book, code and deadline change.
+- A case goes to review unchanged, and only for a reason that's true. If several apply, it's the first in NOTES.md's list.
+- Closed cases come out unchanged, and all three lists keep the order of yours.
+- If you pass a re-filed case (its entry's `after`) to a second run with the same plan, it goes to review as `:wrong_book`, or as `:duplicate_id` if its id is listed twice. Nothing is remembered between runs, so the original case would be re-filed again.
+
+**Deadlines.** These rules are about re-filed cases. One in review keeps its old deadline, even if that's after the cut-off.
+- A case's deadline is the later of its old one and its entry's `window_end`.
+- `window_end` is the last day of its new code's window for its stage, counted as the table of windows above says, or the new book's cut-off if that comes first.
+- A rolled or business window is counted only on days that the new book's calendar covers. A case goes to review for the calendar only if its window needs another day.
+- With a window of N days, a case is due at least N days after its stage started, or else on the cut-off.
+- Neither a case's deadline nor the start of its stage is before the day that it was opened, or after the cut-off.
+- Given the same answer from the lookup, a cut-off never makes a deadline later, or changes a case's successor or its `facts`. A case that would go to review without it still does, for the same reason.
+
+**Facts and splits**
+- Your lookup is called once for each open case under a split code of the old book, and about no other transaction. It skips a case that shares its id, or whose stage started before it was opened.
+- An entry's `facts` are a whole answer that the lookup gave for its transaction. If the lookup failed or wasn't needed, there are none.
 - A split is resolved only from those facts. They don't contradict each other, and no missing fact could have led to another successor, or to none.
 - A case whose split is settled never goes to review for missing facts, or for any other `:in_doubt` reason.
-- A case goes to review unchanged, and only for a reason that's true. If several apply, it's the first in NOTES.md's list. A reason names every contradicted or missing fact, once each, and no others.
-- A second run with the same plan never re-files a case again. It gives `:wrong_book`, or `:duplicate_id` if its id is listed twice.
-- Closed cases come out unchanged, and all three lists keep the order of yours.
+- `:contradictory_facts` names just the facts that were returned both ways. `:missing_facts` names just those that weren't returned and that a branch which could still fit asks about, so you may not need them all. Each is named once.
+
+**Plans and finishing**
 - `Plan.new` refuses the mistakes listed above, and nothing else. Its error is true of the book, code and fact that it names.
-- `Plan.new` finishes without a panic if there's enough memory. So does a migration, if your lookup does.
+- `Plan.new` finishes without a panic if there's enough memory. So does a migration, if your lookup does. How long it takes isn't proved (see Speed).
 
 **Where the proofs stop.** They take your books, your cases and the lookup's answers as true, and end at the report, so saving it isn't covered. They're made for a stand-in lookup, in proved.stet, that may answer anything and differently each time. They assume the claims of Stet's standard library. No rule above rests on a check at run time, except that `Plan.new` checks your plan.
 
