@@ -1,5 +1,5 @@
 // Moves a few cases to a new code book. The codes and their response windows are made up.
-import refile { Answer, Book, Branch, Case, Code, Day, Fact, Plan, Route }
+import refile { Answer, Book, Branch, Case, Code, Day, Fact, Plan, Review, Route }
 import time
 
 fn make_plan() -> Plan {
@@ -51,6 +51,10 @@ fn open_case(id: Str, transaction: Str, code: Str) -> Case {
 
 fn date(day: Day) -> time.Date { time.Date.from_day_number(day) }
 
+fn review_line(entry: Review) -> Text {
+  "{entry.case.id} needs review by {date(entry.case.deadline)} ({entry.reason})"
+}
+
 fn main() {
   cases = [
     open_case("C1", "T1", "41"),
@@ -69,9 +73,7 @@ fn main() {
     )
   }
 
-  for entry in report.review {
-    Console.print("{entry.case.id} needs review by {date(entry.case.deadline)} ({entry.reason})")
-  }
+  for entry in report.review { Console.print(review_line(entry)) }
 
   for case in report.closed {
     Console.print("{case.id} is closed, and stays under {case.code}")

@@ -13,3 +13,15 @@ test "the demo accounts for each of its cases" {
     "C6 is closed, and stays under 83",
   ]
 }
+
+fn in_2027(month: time.Month, day: time.Day) -> Day {
+  time.Date { year: 2027, month, day }.day_number()
+}
+
+test "a case's line gives the cut-off, if that's before its deadline" {
+  plan = make_plan()
+  cut = Plan.new(plan.old_book, Book { ..plan.new_book, cut_off: in_2027(2, 12) }, plan.mapping)
+  case = Case { ..open_case("C1", "T1", "83"), opened_on: in_2027(1, 20), deadline: in_2027(2, 19) }
+  expect refile.migrate(cut, [case], look_up).review.map(review_line)
+    == ["C1 needs review by 2027-02-12 (missing facts: card_present, goods_arrived)"]
+}
