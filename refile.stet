@@ -57,7 +57,10 @@ pub type Answer = found(List<Fact>) | unavailable(Text)
 // The facts are those that the lookup returned. There are none if it failed or wasn't asked.
 // The new deadline is the later of the old one and window_end, which is never after the cut-off.
 pub data Refiled { before: Case, after: Case, window_end: Day, facts: List<Fact> }
-pub data Review { case: Case, reason: Reason, facts: List<Fact> = [] }
+
+// The case is unchanged, so its deadline may be after the new book's cut-off. The date to work to
+// is last_day_to_act, which is the earlier of the two.
+pub data Review { case: Case, reason: Reason, last_day_to_act: Day, facts: List<Fact> = [] }
 
 pub type Reason =
   | duplicate_id  // Another case in the list, open or closed, has the same id.
@@ -135,6 +138,7 @@ pub fn migrate(plan: Plan, cases: [Case], lookup: readonly fn(Str) -> Answer) ->
 
   // No one is given a date on which the network no longer takes a response.
   claim every entry in result.refiled { not is_after_cut_off(plan, entry.after.deadline) }
+  claim every entry in result.review { gives_its_last_day(plan, entry) }
 
   // A second run never re-files a case again, or says that its new code is at fault.
   claim every entry in result.refiled {
@@ -155,7 +159,7 @@ pub fn migrate(plan: Plan, cases: [Case], lookup: readonly fn(Str) -> Answer) ->
 
     match case.status {
       :closed => report.closed.push(case)
-      :open if repeated.has(case.id) => report.review.push(Review { case, reason: :duplicate_id })
+      :open if repeated.has(case.id) => report.review.push(for_review(plan, case, :duplicate_id))
       :open => match take decide(plan, case, lookup, edit searches) {
         :refiled(entry) => report.refiled.push(entry)
         :review(entry) => report.review.push(entry)
@@ -198,6 +202,7 @@ internal fn decide(
 
   claim if result is :refiled(entry) { has_its_full_time(plan, entry.after) }
   claim if result is :refiled(entry) { not is_after_cut_off(plan, entry.after.deadline) }
+  claim if result is :review(entry) { gives_its_last_day(plan, entry) }
   claim if result is :review(entry) { has_no_earlier_reason(plan, entry) }
   claim ask.calls.size == if reaches_a_split(plan, case) { 1 } else { 0 }
   claim if result is :refiled(entry) { has_looked_up_facts(plan, entry.before, entry.facts) }
@@ -205,25 +210,23 @@ internal fn decide(
     reports_the_lookup(plan, entry) and entry.reason is not :duplicate_id
   }
 
-  if case.book != plan.old_book.name { return :review(Review { case, reason: :wrong_book }) }
-  if plan.old_book.code(case.code) is none {
-    return :review(Review { case, reason: :unknown_code })
-  }
+  if case.book != plan.old_book.name { return :review(for_review(plan, case, :wrong_book)) }
+  if plan.old_book.code(case.code) is none { return :review(for_review(plan, case, :unknown_code)) }
 
   route = plan.mapping.first_where(route => route.old_code == case.code)
-    else return :review(Review { case, reason: :unmapped_code })
+    else return :review(for_review(plan, case, :unmapped_code))
 
   if case.stage_started_on() < case.opened_on {
-    return :review(Review { case, reason: :stage_before_opening })
+    return :review(for_review(plan, case, :stage_before_opening))
   }
 
   match route.target {
     :single(successor) => file_under(plan, successor, case, [])
     :split(branches) => match ask(case.transaction, lookup) {
-      :unavailable(why) => :review(Review { case, reason: :lookup_failed(why) })
+      :unavailable(why) => :review(for_review(plan, case, :lookup_failed(why)))
       :found(facts) => match splits.choose(branches, facts, edit searches) {
         :chosen(successor) => file_under(plan, successor, case, facts)
-        :in_doubt(doubt) => :review(Review { case, reason: :in_doubt(doubt), facts })
+        :in_doubt(doubt) => :review(for_review(plan, case, :in_doubt(doubt), facts))
       }
     }
   }
@@ -238,23 +241,23 @@ fn file_under(plan: Plan, successor: Str, case: Case, take facts: List<Fact>) ->
   book = plan.new_book
   code = book.code(successor) else panic("a plan's successors are all in its new book")
   window = code.window(case.stage)
-    else return :review(Review { case, reason: :no_window(successor, case.stage), facts })
+    else return :review(for_review(plan, case, :no_window(successor, case.stage), facts))
 
   end = plan.window_end(window, case.stage_started_on())
-    else return :review(Review { case, reason: :window_not_covered(successor), facts })
+    else return :review(for_review(plan, case, :window_not_covered(successor), facts))
 
   var window_end = Day.of(end)
-    else return :review(Review { case, reason: :deadline_out_of_range(successor), facts })
+    else return :review(for_review(plan, case, :deadline_out_of_range(successor), facts))
 
   if book.cut_off is some(cut_off) {
     proof window_has_an_end(plan, case, facts, successor, window_end)
     if case.stage_started_on() > cut_off {
-      return :review(Review { case, reason: :stage_after_cut_off(cut_off), facts })
+      return :review(for_review(plan, case, :stage_after_cut_off(cut_off), facts))
     }
 
     // Re-filing it would either take days from it, or leave it due after the cut-off.
     if case.deadline > cut_off {
-      return :review(Review { case, reason: :deadline_after_cut_off(cut_off), facts })
+      return :review(for_review(plan, case, :deadline_after_cut_off(cut_off), facts))
     }
 
     window_end = min(window_end, cut_off)
@@ -263,6 +266,10 @@ fn file_under(plan: Plan, successor: Str, case: Case, take facts: List<Fact>) ->
   deadline = max(case.deadline, window_end)
   after = Case { ..case, book: book.name, code: successor, deadline }
   :refiled(Refiled { before: case, after, window_end, facts })
+}
+
+fn for_review(plan: Plan, case: Case, take reason: Reason, take facts: List<Fact> = []) -> Review {
+  Review { case, reason, last_day_to_act: case.deadline, facts }
 }
 
 // The claims are written in these terms, which share no code with the functions that they judge.
@@ -303,6 +310,15 @@ spec fn whole_window_ends_on(plan: Plan, successor: Str, case: Case, end: Int) -
 
 spec fn is_after_cut_off(plan: Plan, day: Int) -> Bool {
   plan.new_book.cut_off is some(cut_off) and day > cut_off
+}
+
+// Acting on that day is in time for both the deadline and the cut-off, and no day is given up.
+spec fn gives_its_last_day(plan: Plan, entry: Review) -> Bool {
+  day = entry.last_day_to_act
+
+  day <= entry.case.deadline
+    and not is_after_cut_off(plan, day)
+    and (day == entry.case.deadline or plan.new_book.cut_off == day)
 }
 
 spec fn is_refiled_rightly(plan: Plan, entry: Refiled) -> Bool {

@@ -28,6 +28,11 @@ fn open_case(id: Str, code: Str, deadline: Day = 110) -> Case {
   Case { id, transaction: "t-{id}", book: "old", code, opened_on: 100, deadline, status: :open }
 }
 
+// No book here has a cut-off, so a case's last day to act is its deadline.
+fn in_review(case: Case, reason: Reason, facts: [Fact] = []) -> Review {
+  Review { case, reason, last_day_to_act: case.deadline, facts }
+}
+
 fn no_lookup(transaction: Str) -> Answer { panic("{transaction} shouldn't be looked up") }
 
 fn decide_afresh(plan: Plan, case: Case, lookup: readonly fn(Str) -> Answer) -> Outcome {
@@ -66,14 +71,14 @@ test "a case that the plan doesn't cover goes to review" {
     (open_case("1", "99"), Reason.unmapped_code),
   )
 
-  expect decide_afresh(sample_plan(), case, no_lookup) == :review(Review { case, reason })
+  expect decide_afresh(sample_plan(), case, no_lookup) == :review(in_review(case, reason))
 }
 
 test "the wrong book is the reason, whatever the code, unless the id is a duplicate too" {
   case = Case { ..open_case("1", each("30", "41", "99", "A")), book: "new" }
-  expect migrate(sample_plan(), [case], no_lookup).review == [Review { case, reason: :wrong_book }]
+  expect migrate(sample_plan(), [case], no_lookup).review == [in_review(case, :wrong_book)]
   expect migrate(sample_plan(), [case, case], no_lookup).review
-    == List.filled(2, Review { case, reason: :duplicate_id })
+    == List.filled(2, in_review(case, :duplicate_id))
 }
 
 test "a split case goes to review if its facts are missing, contradictory or unavailable" {
@@ -82,9 +87,9 @@ test "a split case goes to review if its facts are missing, contradictory or una
   missing = Reason.in_doubt(:missing_facts(["present", "arrived"]))
   contradictory = Reason.in_doubt(:contradictory_facts(["present"]))
   (answer, entry) = each(
-    (Answer.found([]), Review { case, reason: missing }),
-    (Answer.found(both), Review { case, reason: contradictory, facts: both }),
-    (Answer.unavailable("down"), Review { case, reason: :lookup_failed("down") }),
+    (Answer.found([]), in_review(case, missing)),
+    (Answer.found(both), in_review(case, contradictory, both)),
+    (Answer.unavailable("down"), in_review(case, :lookup_failed("down"))),
   )
 
   expect decide_afresh(sample_plan(), case, _ => answer) == :review(entry)
@@ -96,7 +101,7 @@ test "a long answer is kept whole, so its last fact can contradict its first" {
   facts = [yes("present")] + List.filled_by(count, at => yes("note {at}")) + [no("present")]
   reason = Reason.in_doubt(:contradictory_facts(["present"]))
   expect decide_afresh(sample_plan(), case, _ => :found(facts))
-    == :review(Review { case, reason, facts })
+    == :review(in_review(case, reason, facts))
 }
 
 test "a deadline may be the calendar's last day, but no later" {
@@ -107,14 +112,14 @@ test "a deadline may be the calendar's last day, but no later" {
 
   case = Case { ..just_fits, opened_on: last_day - 29 }
   expect decide_afresh(sample_plan(), case, no_lookup)
-    == :review(Review { case, reason: :deadline_out_of_range("A") })
+    == :review(in_review(case, :deadline_out_of_range("A")))
 }
 
 test "a split case whose deadline is out of range keeps its facts for the reviewer" {
   case = Case { ..open_case("1", "30"), opened_on: 2_932_896 }
   facts: List<Fact> = [no("present"), yes("arrived")]
   expect decide_afresh(sample_plan(), case, _ => :found(facts))
-    == :review(Review { case, reason: :deadline_out_of_range("B"), facts })
+    == :review(in_review(case, :deadline_out_of_range("B"), facts))
 }
 
 expect migrate(sample_plan(), [], no_lookup) == Report { refiled: [], review: [], closed: [] }
@@ -143,14 +148,13 @@ test "a second run doesn't re-file a case again, though its new code is also an 
   expect case.code == "30"
 
   second = migrate(sample_plan(), [case], no_lookup)
-  expect second
-    == Report { refiled: [], review: [Review { case, reason: :wrong_book }], closed: [] }
+  expect second == Report { refiled: [], review: [in_review(case, :wrong_book)], closed: [] }
 }
 
 test "a second run doesn't call a re-filed case's code unknown" {
   case = migrate(sample_plan(), [open_case("1", "41")], no_lookup).refiled[0].after
   expect case.code == "A"
-  expect migrate(sample_plan(), [case], no_lookup).review == [Review { case, reason: :wrong_book }]
+  expect migrate(sample_plan(), [case], no_lookup).review == [in_review(case, :wrong_book)]
 }
 
 port Ledger {
@@ -178,7 +182,7 @@ test "rows that share an id go to review, and the others carry on" {
   second = each(first, open_case("1", "30"))
   report = migrate(sample_plan(), [first, open_case("2", "41"), second], no_lookup)
   expect report.refiled.map(entry => entry.after.id) == ["2"]
-  expect report.review == [first, second].map(case => Review { case, reason: :duplicate_id })
+  expect report.review == [first, second].map(case => in_review(case, :duplicate_id))
 }
 
 test "case and spaces matter in ids, book names, codes and fact names" {
@@ -213,7 +217,7 @@ test "a case that's listed as both open and closed isn't re-filed" {
   case = open_case("1", "41")
   closed = Case { ..case, status: :closed }
   expect migrate(sample_plan(), [case, closed], no_lookup)
-    == Report { refiled: [], review: [Review { case, reason: :duplicate_id }], closed: [closed] }
+    == Report { refiled: [], review: [in_review(case, :duplicate_id)], closed: [closed] }
 }
 
 // What the records say of one fact.

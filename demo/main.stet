@@ -52,7 +52,7 @@ fn open_case(id: Str, transaction: Str, code: Str) -> Case {
 fn date(day: Day) -> time.Date { time.Date.from_day_number(day) }
 
 fn review_line(entry: Review) -> Text {
-  "{entry.case.id} needs review by {date(entry.case.deadline)} ({entry.reason})"
+  "{entry.case.id} needs review by {date(entry.last_day_to_act)} ({entry.reason})"
 }
 
 fn main() {

@@ -93,8 +93,10 @@ fn refiled(before: Case, code: Str, due: Str, facts: [Fact] = []) -> Report {
   Report { refiled: [entry], review: [], closed: [] }
 }
 
-fn in_review(case: Case, reason: Reason, facts: [Fact] = []) -> Report {
-  Report { refiled: [], review: [Review { case, reason, facts }], closed: [] }
+// The report on a case whose last day to act is its deadline, unless another is given.
+fn in_review(case: Case, reason: Reason, facts: [Fact] = [], act_by: Day? = none) -> Report {
+  entry = Review { case, reason, last_day_to_act: act_by else case.deadline, facts }
+  Report { refiled: [], review: [entry], closed: [] }
 }
 
 test "a case in pre-arbitration gets that stage's window, from that stage's start" {
