@@ -15,6 +15,7 @@
 9. A window's end is never guessed. It's from the successor's window for the case's own stage, and a rolled or business one ends on the right business day, using only days that the new book's calendar covers. A window that would end after the new book's cut-off ends on the cut-off instead.
 10. No re-filed case is due after the new book's cut-off.
 11. A cut-off never makes a deadline later than it would be without one.
+12. A review entry's last day to act is never after its case's deadline or the new book's cut-off, and is always one of the two.
 
 ## Other rules
 - A window runs from the day that the case's stage started, which for first response is the day that it was opened. Migration changes neither the stage nor that day, so a case that's overdue under both codes stays overdue.

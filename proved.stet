@@ -4,7 +4,7 @@
 // that promises nothing, so it stands for a lookup that may answer anything, and differently each
 // time.
 import ./coverage { Searches }
-import ./refile { Answer, Book, Case, Fact, Plan, Report, needs_facts }
+import ./refile { Answer, Book, Case, Fact, Plan, Report, Review, needs_facts }
 
 pub port AnyRecords {
   facts_of(transaction: Str) readonly -> Answer
@@ -43,7 +43,8 @@ pub fn migrate_with_any_lookup(plan: Plan, cases: [Case]) -> Report {
 }
 
 // Decides one case with a cut-off and without, on the same answer from the lookup. The cut-off
-// never makes its deadline later, changes its successor or its facts, or saves it from review.
+// never makes its deadline or its last day to act later, changes its successor or its facts, or
+// saves it from review.
 pub fn a_cut_off_never_delays(
   cut: Plan,
   whole: Plan,
@@ -64,8 +65,10 @@ pub fn a_cut_off_never_delays(
       and entry.after.code == other.after.code
       and entry.facts == other.facts
     (:review(entry), :refiled(other)) => entry.facts == other.facts
+      and entry.last_day_to_act <= other.after.deadline
       and entry.reason is :stage_after_cut_off(_) | :deadline_after_cut_off(_)
-    (:review(entry), :review(other)) => entry == other
+    (:review(entry), :review(other)) => entry.last_day_to_act <= other.last_day_to_act
+      and entry == Review { ..other, last_day_to_act: entry.last_day_to_act }
     (:refiled(_), :review(_)) => false
   }
 }

@@ -269,7 +269,12 @@ fn file_under(plan: Plan, successor: Str, case: Case, take facts: List<Fact>) ->
 }
 
 fn for_review(plan: Plan, case: Case, take reason: Reason, take facts: List<Fact> = []) -> Review {
-  Review { case, reason, last_day_to_act: case.deadline, facts }
+  last_day_to_act = match plan.new_book.cut_off {
+    some(cut_off) => min(case.deadline, cut_off)
+    none => case.deadline
+  }
+
+  Review { case, reason, last_day_to_act, facts }
 }
 
 // The claims are written in these terms, which share no code with the functions that they judge.

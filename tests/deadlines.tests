@@ -259,16 +259,17 @@ test "the cut-off ranks after a split's doubts and a missing window, and its fac
 }
 
 test "the calendar has to cover a whole window, wherever the cut-off is" {
-  book = cut_off_on(each("2027-12-23", "2027-12-16"))
+  (cut_off, act_by) = each(("2027-12-23", "2027-12-20"), ("2027-12-16", "2027-12-16"))
   case = open_case("41", "2027-12-17", "2027-12-20")
-  expect without_lookup(case, book) == in_review(case, :window_not_covered("13.2"))
+  expect without_lookup(case, cut_off_on(cut_off))
+    == in_review(case, :window_not_covered("13.2"), act_by: day(act_by))
 }
 
 test "a window that ends after the year 9999 is out of range, wherever the cut-off is" {
-  book = cut_off_on(each("9999-12-31", "2027-02-12"))
+  (cut_off, act_by) = each(("9999-12-31", "9999-12-23"), ("2027-02-12", "2027-02-12"))
   case = open_case("83", "9999-12-22", "9999-12-23")
-  expect with_answer(case, :found([present]), book)
-    == in_review(case, :deadline_out_of_range("10.3"), [present])
+  expect with_answer(case, :found([present]), cut_off_on(cut_off))
+    == in_review(case, :deadline_out_of_range("10.3"), [present], act_by: day(act_by))
 }
 
 test "the old book's cut-off doesn't count" {
@@ -283,7 +284,7 @@ test "a case that's already due after the cut-off goes to review, wherever its w
   facts = [each(present, absent)]
   case = open_case("83", "2027-01-07", each("2027-02-13", "9999-12-31"))
   expect with_answer(case, :found(facts), cut_book)
-    == in_review(case, :deadline_after_cut_off(february_12), facts)
+    == in_review(case, :deadline_after_cut_off(february_12), facts, act_by: february_12)
 
   closed = Case { ..case, status: :closed }
   expect without_lookup(closed, cut_book) == Report { refiled: [], review: [], closed: [closed] }
@@ -302,7 +303,7 @@ test "an old deadline after the cut-off ranks last of all" {
   )
 
   case = open_case("41", opened_on, "2027-12-20")
-  expect without_lookup(case, cut_book) == in_review(case, reason)
+  expect without_lookup(case, cut_book) == in_review(case, reason, act_by: february_12)
 }
 
 test "a window that would end after the cut-off ends on it" {
