@@ -117,18 +117,19 @@ test "deadlines agree with counting on a wall calendar" (
 
   expect not is_refused
 
-  var refiled = List<(Case, Int)>(), review = List<(Case, Reason)>()
+  act_by = if cut_off is some(day) and day < deadline { day } else { Day(deadline) }
+  var refiled = List<(Case, Int)>(), review = List<(Case, Reason, Day)>()
   cases = cases_around(calendar, opened_on, deadline)
   for case in cases {
     match by_hand(case, code, calendar, cut_off) {
       :ends(end) => refiled.push(
         (Case { ..case, book: "new", code: "A", deadline: Day(max(deadline, end)) }, end)
       )
-      :review(reason) => review.push((case, reason))
+      :review(reason) => review.push((case, reason, act_by))
     }
   }
 
   report = refile.migrate(plan, cases, _ => panic("it shouldn't be looked up"))
   expect report.refiled.map(entry => (entry.after, Int(entry.window_end))) == refiled
-  expect report.review.map(entry => (entry.case, entry.reason)) == review
+  expect report.review.map(entry => (entry.case, entry.reason, entry.last_day_to_act)) == review
 }
