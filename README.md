@@ -1,6 +1,6 @@
 # refile
 
-A Stet package that re-files open chargebacks from a retired reason-code book into its successor. A code that splits is resolved from transaction facts that you look up. A re-filed case keeps the later of its old deadline and the end of its new window, which depends on its stage of dispute, may be in business days, and stops at the new book's cut-off day if it has one. A case that can't be settled goes on a review list with its reason.
+A Stet package that re-files open chargebacks from a retired reason-code book into its successor. A code that splits is resolved from transaction facts that you look up. A re-filed case keeps the later of its old deadline and the end of its new window, which depends on its stage of dispute, may be in business days, and stops at the new book's cut-off day if it has one. A case that can't be settled goes on a review list with its reason and its last day to act.
 
 ## Using it
 
@@ -62,7 +62,8 @@ demo/main.stet is a longer example, with calendar dates.
 - **Facts** are true or false, and one that the lookup leaves out is unknown. A branch fits if all of its conditions hold.
 - **A split is settled** when the returned facts don't contradict each other and, however the others turned out, at least one branch would fit and all that fit would lead to the same successor. Only then is its case re-filed. So you can enter a table with a row for each combination, and needn't merge its rows.
 - **The lookup** is called once for each open case that needs its split resolved. It may read files or your own `readonly` ports. One that changes them doesn't compile, and nor does one that makes an HTTP request, even a GET. So fetch remote records before you migrate.
-- **The report** has `refiled` (each case `before` and `after`, its `window_end`, and the `facts` that the lookup returned), `review` (the unchanged `case`, its `reason` and any `facts`) and `closed`. Each keeps the order of your list. Saving them is up to you.
+- **The report** has `refiled` (each case `before` and `after`, its `window_end`, and the `facts` that the lookup returned), `review` (the unchanged `case`, its `reason`, its `last_day_to_act` and any `facts`) and `closed`. Each keeps the order of your list. Saving them is up to you.
+- **A review entry's `last_day_to_act`** is the date to show your team. It's the earlier of the case's deadline and the new book's cut-off, or just its deadline if there's no cut-off. The case is unchanged, so its own `deadline` may be too late.
 
 | Reason for review | What it means |
 |-|-|
@@ -165,6 +166,8 @@ fn in_2027(month: time.Month, day: time.Day) -> Day {
   time.Date { year: 2027, month, day }.day_number()
 }
 
+fn date(day: Day) -> time.Date { time.Date.from_day_number(day) }
+
 fn main() {
   old_book = Book { name: "2026", codes: [Code { id: "83", response_days: 30 }] }
   new_book = Book {
@@ -189,27 +192,34 @@ fn main() {
     first,
     Case { ..first, id: "C2", opened_on: in_2027(2, 13), deadline: in_2027(3, 15) },
     Case { ..first, id: "C3", opened_on: in_2027(1, 20), deadline: in_2027(2, 19) },
+    Case { ..first, id: "C4", code: "99", opened_on: in_2027(1, 20), deadline: in_2027(2, 19) },
+    Case { ..first, id: "C5", code: "99" },
   ]
 
   report = refile.migrate(plan, cases, _ => :found([]))
   for entry in report.refiled {
-    Console.print("{entry.after.id}: due {time.Date.from_day_number(entry.after.deadline)}")
+    Console.print("{entry.after.id}: due {date(entry.after.deadline)}")
   }
 
-  for entry in report.review { Console.print("{entry.case.id}: {entry.reason}") }
+  for entry in report.review {
+    Console.print("{entry.case.id}: act by {date(entry.last_day_to_act)} ({entry.reason})")
+  }
 }
 ```
 
 It prints:
 
     C1: due 2027-02-12
-    C2: its stage started after the cut-off, 2027-02-12
-    C3: its old deadline is after the cut-off, 2027-02-12
+    C2: act by 2027-02-12 (its stage started after the cut-off, 2027-02-12)
+    C3: act by 2027-02-12 (its old deadline is after the cut-off, 2027-02-12)
+    C4: act by 2027-02-12 (its code isn't in the old book)
+    C5: act by 2027-02-06 (its code isn't in the old book)
 
 - **The cut-off** applies to every code and stage. It may be any day, whether or not it's a business day or the calendar covers it. The old book's is ignored.
 - **A window that would end after it** ends on it instead. That day is the entry's `window_end`, and the case is due then.
-- **A case goes to review** if its stage started after the cut-off, or its old deadline is after it. The day itself is fine for both. A case that's in review, for any reason, is unchanged, so its `deadline` may be after the cut-off.
+- **A case goes to review** if its stage started after the cut-off, or its old deadline is after it. The day itself is fine for both.
 - **Those two reasons rank last.** A case that would go to review without the cut-off still does, for the same reason. So the calendar has to cover a whole window, even the days after the cut-off.
+- **No review entry's `last_day_to_act` is after it,** whatever the reason, and whichever book the case is in. So that day may be before the case's stage started, as C2's is.
 
 ## What's proved
 
@@ -222,13 +232,16 @@ These hold for every plan and list of cases, whatever the lookup answers.
 - Closed cases come out unchanged, and all three lists keep the order of yours.
 - If you pass a re-filed case (its entry's `after`) to a second run with the same plan, it goes to review as `:wrong_book`, or as `:duplicate_id` if its id is listed twice. Nothing is remembered between runs, so the original case would be re-filed again.
 
-**Deadlines.** These rules are about re-filed cases. One in review keeps its old deadline, even if that's after the cut-off.
+**Deadlines.** These rules are about re-filed cases.
 - A case's deadline is the later of its old one and its entry's `window_end`.
 - `window_end` is the last day of its new code's window for its stage, counted as the table of windows above says, or the new book's cut-off if that comes first.
 - A rolled or business window is counted only on days that the new book's calendar covers. A case goes to review for the calendar only if its window needs another day.
 - With a window of N days, a case is due at least N days after its stage started, or else on the cut-off.
 - Neither a case's deadline nor the start of its stage is before the day that it was opened, or after the cut-off.
 - Given the same answer from the lookup, a cut-off never makes a deadline later, or changes a case's successor or its `facts`. A case that would go to review without it still does, for the same reason.
+
+**The last day to act**
+- A review entry's `last_day_to_act` is never after its case's deadline or the new book's cut-off, and is always one of the two.
 
 **Facts and splits**
 - Your lookup is called once for each open case under a split code of the old book, and about no other transaction. It skips a case that shares its id, or whose stage started before it was opened.
