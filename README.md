@@ -221,6 +221,78 @@ It prints:
 - **Those two reasons rank last.** A case that would go to review without the cut-off still does, for the same reason. So the calendar has to cover a whole window, even the days after the cut-off.
 - **No review entry's `last_day_to_act` is after it,** whatever the reason, and whichever book the case is in. So that day may be before the case's stage started, as C2's is.
 
+## If the cut-off is entered late
+
+Cases that were re-filed without it may be due after it. To find them, run the saved cases with the cut-off. They all go to review, and the late ones are those whose `last_day_to_act` is before their `deadline`. To correct those, run their originals, which are their entries' `before`.
+
+```stet
+import acme/refile { Answer, Book, Case, Code, Day, Plan, Route }
+import time
+
+fn in_2027(month: time.Month, day: time.Day) -> Day {
+  time.Date { year: 2027, month, day }.day_number()
+}
+
+fn date(day: Day) -> time.Date { time.Date.from_day_number(day) }
+fn look_up(_transaction: Str) -> Answer { :found([]) }
+
+fn main() {
+  old_book = Book { name: "2026", codes: [Code { id: "83", response_days: 30 }] }
+  new_book = Book { name: "2027", codes: [Code { id: "10.4", response_days: 45 }] }
+  mapping = [Route { old_code: "83", target: :single("10.4") }]
+
+  first = Case {
+    id: "C1",
+    transaction: "T1",
+    book: "2026",
+    code: "83",
+    opened_on: in_2027(1, 7),
+    deadline: in_2027(2, 6),
+    status: :open,
+  }
+
+  cases = [
+    first,
+    Case { ..first, id: "C2", opened_on: in_2027(1, 20), deadline: in_2027(2, 19) },
+    Case { ..first, id: "C3", opened_on: first.opened_on - 30, deadline: first.opened_on },
+  ]
+
+  saved = refile.migrate(Plan.new(old_book, new_book, mapping), cases, look_up).refiled
+
+  // The cut-off is entered. Find the saved cases that are due after it.
+  plan = Plan.new(old_book, Book { ..new_book, cut_off: in_2027(2, 12) }, mapping)
+  var late = Set<Text>()
+  for entry in refile.migrate(plan, saved.map(entry => entry.after), look_up).review {
+    if entry.last_day_to_act < entry.case.deadline {
+      Console.print("{entry.case.id}: {date(entry.case.deadline)} is too late")
+      late.add(entry.case.id)
+    }
+  }
+
+  // Run their originals, and save what comes out in their place.
+  originals = saved.map(entry => entry.before).filter(case => late.has(case.id))
+  report = refile.migrate(plan, originals, look_up)
+  for entry in report.refiled {
+    Console.print("{entry.after.id}: now due {date(entry.after.deadline)}")
+  }
+
+  for entry in report.review {
+    Console.print("{entry.case.id}: act by {date(entry.last_day_to_act)} ({entry.reason})")
+  }
+}
+```
+
+It prints:
+
+    C1: 2027-02-21 is too late
+    C2: 2027-03-06 is too late
+    C1: now due 2027-02-12
+    C2: act by 2027-02-12 (its old deadline is after the cut-off, 2027-02-12)
+
+- **Keep each entry's `before`.** A re-filed case doesn't record its old code or deadline. Without its original you can still find it, and work to its `last_day_to_act`, but have to correct it by hand.
+- **An original is decided afresh.** Its facts are looked up again, and it may go to review, as C2 does. It's the case as it was then, so leave it out if the case has since been closed or moved to another stage.
+- **Don't list an original with its saved case.** They share an id, so both would go to review.
+
 ## What's proved
 
 These hold for every plan and list of cases, whatever the lookup answers.
