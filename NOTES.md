@@ -33,6 +33,7 @@
 - "Missing facts" names every fact that wasn't returned and that a branch which isn't ruled out asks for, even if only some of them could change the successor.
 - A table, list or flowchart that asks about forty facts mustn't hold up a batch. A puzzle may, since a search always runs to its end.
 - A plan may have two branches with the same conditions and different successors. A case that fits them goes to review as a conflict.
+- Nothing is remembered between runs, so an id is a duplicate only if it's listed twice in the same run.
 - The report has no JSON form.
 - Ids, codes, book names and fact names are compared exactly, so case and spaces matter.
 - A case's old deadline is taken as it's given, and isn't checked against the old book's response window.

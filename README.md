@@ -77,7 +77,7 @@ demo/main.stet is a longer example, with calendar dates.
 | `:stage_before_opening` | Its stage started before it was opened. No facts are looked up. |
 | `:no_window(successor, stage)` | Its successor has no window for its stage. |
 | `:window_not_covered(successor)` | Its window needs a day that the new book's calendar doesn't cover, whatever its old deadline. |
-| `:duplicate_id` | Another case in the list, open or closed, has its id. |
+| `:duplicate_id` | Another case in this run's list, open or closed, has its id. |
 | `:deadline_out_of_range(successor)` | Its new deadline would be after the year 9999, if there were no cut-off. |
 | `:stage_after_cut_off(cut_off)` | Its stage started after the new book's cut-off. |
 | `:deadline_after_cut_off(cut_off)` | Its old deadline is after that cut-off, so it can't keep one and meet the other. |
@@ -221,6 +221,49 @@ It prints:
 - **Those two reasons rank last.** A case that would go to review without the cut-off still does, for the same reason. So the calendar has to cover a whole window, even the days after the cut-off.
 - **No review entry's `last_day_to_act` is after it,** whatever the reason, and whichever book the case is in. So that day may be before the case's stage started, as C2's is.
 
+## Running the review list again
+
+Nothing is remembered between runs, so the promise not to re-file an id that's listed twice is for one run. If you ran the review list by itself, an open row whose twin is closed would be re-filed. **So pass the closed cases with it.** Each duplicate is then held back on the review list, run after run, until someone settles it by removing the wrong row or correcting its id.
+
+```stet
+import acme/refile { Book, Branch, Case, Code, Fact, Plan, Route }
+
+const absent = Fact { name: "card_present", value: false }
+
+fn main() {
+  old_book = Book { name: "2026", codes: [Code { id: "83", response_days: 30 }] }
+  new_book = Book { name: "2027", codes: [Code { id: "10.4", response_days: 45 }] }
+  branch = Branch { conditions: [absent], successor: "10.4" }
+  plan = Plan.new(old_book, new_book, [Route { old_code: "83", target: :split([branch]) }])
+
+  first = Case {
+    id: "C1",
+    transaction: "T1",
+    book: "2026",
+    code: "83",
+    opened_on: 20_800,
+    deadline: 20_830,
+    status: :open,
+  }
+
+  cases = [first, Case { ..first, status: :closed }, Case { ..first, id: "C2", transaction: "T2" }]
+  earlier = refile.migrate(plan, cases, id => :found(if id == "T1" { [absent] } else { [] }))
+
+  // C2's facts have arrived. The closed cases go in too, so that C1 is still listed twice.
+  again = earlier.review.map(entry => entry.case) + earlier.closed
+  report = refile.migrate(plan, again, _ => :found([absent]))
+  for entry in report.refiled { Console.print("{entry.after.id}: {entry.after.code}") }
+  for entry in report.review { Console.print("{entry.case.id}: {entry.reason}") }
+}
+```
+
+It prints:
+
+    C2: 10.4
+    C1: another case has the same id
+
+If you only kept the review list, leave out each entry whose reason is `:duplicate_id`, and keep it aside until it's settled.
+
 ## If the cut-off is entered late
 
 Cases that were re-filed without it may be due after it. To find them, run the saved cases with the cut-off. They all go to review, and the late ones are those whose `last_day_to_act` is before their `deadline`. To correct those, run their originals, which are their entries' `before`.
@@ -292,13 +335,14 @@ It prints:
 - **Keep each entry's `before`.** A re-filed case doesn't record its old code or deadline. Without its original you can still find it, and work to its `last_day_to_act`, but have to correct it by hand.
 - **An original is decided afresh.** Its facts are looked up again, and it may go to review, as C2 does. It's the case as it was then, so leave it out if the case has since been closed or moved to another stage.
 - **Don't list an original with its saved case.** They share an id, so both would go to review.
+- **Run the earlier review list again too,** as above. Its entries' last days to act were worked out without the cut-off.
 
 ## What's proved
 
 These hold for every plan and list of cases, whatever the lookup answers.
 
 **Where each case goes**
-- Each open case that you pass comes out exactly once, either re-filed or for review, and nothing else gets on those lists. An id that's listed twice is never re-filed.
+- Each open case that you pass comes out exactly once, either re-filed or for review, and nothing else gets on those lists. An id that's listed twice in one run isn't re-filed by that run.
 - A re-filed case is under a code of the new book that its route leads to. Only its book, code and deadline change.
 - A case goes to review unchanged, and only for a reason that's true. If several apply, it's the first in NOTES.md's list.
 - Closed cases come out unchanged, and all three lists keep the order of yours.
@@ -330,7 +374,7 @@ These hold for every plan and list of cases, whatever the lookup answers.
 
 **The compiler checks** that your lookup alters no records, and that a plan can't be changed, or made without `Plan.new`. test/misuse.sh tests that it refuses those.
 
-**These are only tested:** the order of the lookups, that cases which share a transaction each get the answer to their own call, the order of the names in a reason, which two codes a conflict names if there are more, which `PlanError` is given when several apply, the wording of every message, and the defaults for a stage, a kind, a weekend and a cut-off that you leave out. tests/model.tests also compares deadlines with counting a day at a time, and test/readme.sh runs the examples on this page.
+**These are only tested:** the order of the lookups, that cases which share a transaction each get the answer to their own call, the order of the names in a reason, which two codes a conflict names if there are more, which `PlanError` is given when several apply, the wording of every message, the defaults for a stage, a kind, a weekend and a cut-off that you leave out, and the steps above for running the review list again and for a cut-off that's entered late. tests/model.tests also compares deadlines with counting a day at a time, and test/readme.sh runs the examples on this page.
 
 `stet prove --list-claims` has two notes that aren't gaps. It calls the claims on `facts_asked`, `drop_wider` and `is_part_of` weak, because those shortcuts only affect speed, and are only tested to take effect. And it leaves the three `must` lines to a release, though `stet prove` also fails on code that breaks one.
 

@@ -117,7 +117,7 @@ pub fn migrate(plan: Plan, cases: [Case], lookup: readonly fn(Str) -> Answer) ->
   claim keeps_order(result.refiled.map(entry => entry.before), cases)
   claim keeps_order(result.review.map(entry => entry.case), cases)
 
-  // An id that's listed twice is never re-filed, since its rows could go to different codes.
+  // An id that's twice in this list isn't re-filed, since its rows could go to different codes.
   claim every entry in result.refiled { not is_repeated(cases, entry.before.id) }
   claim every entry in result.review {
     (entry.reason is :duplicate_id) == is_repeated(cases, entry.case.id)

@@ -1,5 +1,5 @@
 // What a team does after a first run, in the ways that README.md shows.
-import refile { Answer, Book, Branch, Case, Code, Day, Fact, Plan, Reason, Refiled, Review, Route }
+import refile { Answer, Book, Branch, Case, Code, Day, Fact, Plan, Reason, Report, Review, Route }
 import time
 
 fn in_2027(month: time.Month, day: time.Day) -> Day {
@@ -85,4 +85,63 @@ test "the saved cases that are found late are just those that the cut-off would 
   late = checked.review.filter(entry => entry.last_day_to_act < entry.case.deadline)
   expect late.map(entry => entry.case)
     == saved.filter(entry => not if_on_time.has(entry)).map(entry => entry.after)
+}
+
+fn run_review_again(plan: Plan, report: Report, lookup: readonly fn(Str) -> Answer) -> Report {
+  refile.migrate(plan, report.review.map(entry => entry.case) + report.closed, lookup)
+}
+
+test "a duplicate is held back when the review list is run again, until it's settled" {
+  plan = plan_with(february_12)
+  c1 = open_case("C1", "absent")
+  c2 = open_case("C2", "unknown")
+  first = refile.migrate(plan, [c1, Case { ..c1, status: :closed }, c2], look_up)
+
+  duplicate = Review { case: c1, reason: :duplicate_id, last_day_to_act: february_6 }
+  reason = Reason.in_doubt(:missing_facts(["card_present"]))
+  expect first.review == [duplicate, Review { case: c2, reason, last_day_to_act: february_6 }]
+
+  second = run_review_again(plan, first, _ => :found([absent]))
+  expect second.refiled.map(entry => entry.after) == [moved(c2, "10.4", february_12)]
+  expect second.review == [duplicate]
+
+  // Someone finds that the closed row is the wrong one.
+  third = run_review_again(plan, Report { ..second, closed: [] }, look_up)
+  expect third.refiled.map(entry => entry.after) == [moved(c1, "10.4", february_12)]
+}
+
+test "a duplicate that's held back learns of a cut-off that's entered late" {
+  case = Case { ..open_case("C1", "absent"), deadline: in_2027(2, 19) }
+  first = refile.migrate(plan_with(none), [case, Case { ..case, status: :closed }], look_up)
+  expect run_review_again(plan_with(february_12), first, look_up).review
+    == [Review { case, reason: :duplicate_id, last_day_to_act: february_12 }]
+}
+
+// There are few ids, so that rows often share one.
+data DrawnRow { id: Int where 0 <= it <= 5, is_open: Bool, card: Card }
+
+test "however often the review list is run, each duplicate stays on it and no case is lost" (
+  rows: List<DrawnRow>,
+  later_answers: [Card; 3],
+) {
+  cases = rows.map(row => Case {
+    ..open_case("{row.id}", row.card.name),
+    status: if row.is_open { :open } else { :closed },
+  })
+
+  open = cases.filter(case => case.status == :open)
+  duplicates = open.filter(case => cases.count(other => other.id == case.id) > 1)
+
+  plan = plan_with(february_12)
+  var report = refile.migrate(plan, cases, look_up)
+  var refiled = report.refiled.map(entry => entry.before)
+  for card in later_answers {
+    report = run_review_again(plan, report, _ => look_up(card.name))
+    refiled += report.refiled.map(entry => entry.before)
+
+    expect report.review.filter(entry => entry.reason is :duplicate_id).map(entry => entry.case)
+      == duplicates
+    expect (refiled + report.review.map(entry => entry.case)).map(case => case.id).sorted()
+      == open.map(case => case.id).sorted()
+  }
 }
