@@ -31,7 +31,7 @@
 - A fact that's returned both ways always sends a split case to review, even if the split doesn't ask about it or is settled without it.
 - A split case goes to review if its lookup fails, even if no fact could change its successor. A code with one successor needs no facts, so none are looked up for it.
 - "Missing facts" names every fact that wasn't returned and that a branch which isn't ruled out asks for, even if only some of them could change the successor.
-- A table, list or flowchart that asks about forty facts mustn't hold up a batch. A puzzle may, since a search always runs to its end.
+- A table, list or flowchart that asks about forty facts mustn't hold up a batch. A table of 4,096 rows, or a flowchart of 500 branches, may take a few milliseconds for each case, which isn't holding it up. A puzzle may take any time, since a search always runs to its end, and a flowchart with overlapping branches added counts as one.
 - A plan may have two branches with the same conditions and different successors. A case that fits them goes to review as a conflict.
 - Nothing is remembered between runs, so an id is a duplicate only if it's listed twice in the same run.
 - The report has no JSON form.

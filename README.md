@@ -395,3 +395,13 @@ If no branch fits outright and all those left lead to one successor, a case need
 | 1,900 random branches | 6 s and 550 MB |
 
 No such search is quick on every split. This one has no limit on its time or memory, since giving up would send a settled case to review, so larger puzzles can take much more of both.
+
+A table of 4,096 rows, or a flowchart of 500 branches, may take a few milliseconds for each case, even with no search. A flowchart with overlapping branches added counts as a puzzle, so it can hold up a batch. These times are for whole batches whose cases know different facts.
+
+| The split | Each case knows | Cases | The batch |
+|-|-|-|-|
+| A table of 4,096 rows, with four successors | From none to all of its 12 facts | 10,000 | 4 to 14 s |
+| That table, with one successor | A quarter to a half of them | 10,000 | 20 to 40 s |
+| A flowchart of 500 branches, with one successor | Five of its 40 facts | 10,000 | 19 to 22 s |
+| That flowchart | Three of them | 10,000 | 31 s |
+| That flowchart, with 100 more branches that overlap it | Three of them | 1,000 | 10 to 110 s |

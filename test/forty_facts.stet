@@ -1,5 +1,5 @@
-// Times splits that ask about forty facts, in shapes that would each stall a simpler search. Every
-// branch leads to one successor, so only a gap can unsettle them.
+// Times splits that ask about forty facts, in shapes that would each stall a simpler search. Most
+// have one successor for every branch, so only a gap can unsettle them.
 import random
 import refile { Book, Branch, Case, Code, Fact, Plan, Route }
 
@@ -89,12 +89,17 @@ fn shuffled(take rows: List<Row>, edit rng: random.Rng) -> List<Row> {
 
 fn fact_of(number: Int) -> Fact { Fact { name: "f{number.abs()}", value: number > 0 } }
 
-fn plan_of(rows: [Row]) -> Plan {
-  branches = rows.map(row => Branch { conditions: row.map(fact_of), successor: "10.4" })
+// The rows lead to each of the successors in turn.
+fn plan_of(rows: [Row], successors: Size = 1) -> Plan {
+  codes = List.filled_by(successors, at => Code { id: "10.{at + 1}", response_days: 45 })
+  branches = List.filled_by(rows.size, at => Branch {
+    conditions: rows[at].map(fact_of),
+    successor: codes[at % successors].id,
+  })
 
   Plan.new(
     Book { name: "old", codes: [Code { id: "83", response_days: 30 }] },
-    Book { name: "new", codes: [Code { id: "10.4", response_days: 45 }] },
+    Book { name: "new", codes },
     [Route { old_code: "83", target: :split(branches) }],
   )
 }
@@ -187,6 +192,31 @@ fn draw_spare_row_trials(edit rng: random.Rng) -> List<Trial> {
   trials
 }
 
+// Cases that know different facts share no search, but each still takes only a few milliseconds.
+// The limit leaves room for a slow machine.
+fn varied_batch_passes(name: Str, plan: Plan, answers: [Row], settled: Size) -> Bool {
+  (refiled, took) = time_batch(plan, answers.map(row => row.map(fact_of)))
+  Console.print("{name}: re-filed {refiled} of {answers.size} varied cases in {took}")
+  took < 20ms * answers.size and refiled == settled
+}
+
+fn varied_batch_failures(cases: Size, edit rng: random.Rng) -> Int {
+  rows = every_way(List.filled_by(12, at => at + 1))
+  table = plan_of(rows, 4)
+  whole = List.filled_by(cases, _ => rows[rng.below(rows.size)])
+
+  // The first two facts decide the successor, and these answers leave out the first.
+  partial = whole.map(row => row[1..].filter(_ => rng.below(4) == 0))
+  chart = plan_of(flowchart(edit rng))
+  five_each = List.filled_by(cases, _ => draw_row(edit rng, 5))
+
+  [
+    varied_batch_passes("4,096 rows, every fact known", table, whole, settled: cases),
+    varied_batch_passes("4,096 rows, a few facts known", table, partial, settled: 0),
+    varied_batch_passes("a flowchart, five facts known", chart, five_each, settled: cases),
+  ].count(has_passed => not has_passed)
+}
+
 fn main() -> u8 {
   var rng = random.new(1)
   chain = first_that_is_true()
@@ -229,5 +259,6 @@ fn main() -> u8 {
   ]
 
   failures += decoys.count(trial => not passes(trial))
+  failures += varied_batch_failures(1000, edit rng)
   if failures == 0 { 0 } else { 1 }
 }
