@@ -1,7 +1,7 @@
 # Notes
 
 ## Open questions
-- What should happen to a case whose old deadline is after the cut-off? The cut-off ticket doesn't say. Re-filing it as due on the cut-off would take days from it, against rule 2, and keeping its deadline would break rule 10. So for now it goes to review unchanged, with a reason of its own that gives the cut-off, even if its window ends earlier. If the cut-off should override an old deadline, rule 2 and SPEC.md have to change.
+None.
 
 ## Rules that must always hold
 1. Every open case comes out exactly once: re-filed under one successor code, or on the review list with its reason.
@@ -23,8 +23,10 @@
 - A business window needs the calendar to cover every day from the day after its start to its end, and a rolled one every day from the Nth to its end. Otherwise the case goes to review, whatever its old deadline.
 - A split is resolved without looking at windows, so a case goes to review if its successor has none for its stage, even if another successor has one.
 - A case whose stage started before it was opened goes to review, and no facts are looked up for it. The same day is fine.
-- Only the new book's cut-off counts. It applies to every code and stage, and may be any day, whether or not it's a business day or the calendar covers it. It never affects which successor is chosen, or which facts are looked up.
+- Only the new book's cut-off counts, even for a case that was carried over before. If an earlier cut-off still binds some cases, the caller runs those by themselves, with that day as the new book's.
+- The cut-off applies to every code and stage, and may be any day, whether or not it's a business day or the calendar covers it. It never affects which successor is chosen, or which facts are looked up.
 - A case whose stage started after the cut-off goes to review, with any facts that were looked up. Starting on the cut-off is fine, and so is an old deadline on it.
+- A case whose old deadline is after the cut-off goes to review, even if its window ends earlier. We never shorten a deadline.
 - A cut-off doesn't rescue a case from review. Its whole window still has to be covered by the calendar and end by the year 9999, even if the cut-off comes first.
 - A plan is refused if either book has a rolled or business window but no calendar, a business window of zero days, or a calendar that ends before it begins or has a seven-day weekend. That includes the old book, and codes that no route names.
 - A weekend day that's listed twice counts once.

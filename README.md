@@ -215,9 +215,10 @@ It prints:
     C4: act by 2027-02-12 (its code isn't in the old book)
     C5: act by 2027-02-06 (its code isn't in the old book)
 
-- **The cut-off** applies to every code and stage. It may be any day, whether or not it's a business day or the calendar covers it. The old book's is ignored.
+- **The cut-off** applies to every code and stage. It may be any day, whether or not it's a business day or the calendar covers it.
+- **Only the new book's counts,** even for a case that was carried over before. So a migration into a third book can move a case past the second one's cut-off. If that still binds some cases, run those by themselves, with that day as the new book's `cut_off`, unless its own is earlier. Keep rows that share an id in the same run.
 - **A window that would end after it** ends on it instead. That day is the entry's `window_end`, and the case is due then.
-- **A case goes to review** if its stage started after the cut-off, or its old deadline is after it. The day itself is fine for both.
+- **A case goes to review** if its stage started after the cut-off, or its old deadline is after it. The day itself is fine for both. A deadline is never shortened, so if the old window is 30 days, every case that was opened in the last 30 up to the cut-off has to be handled by hand.
 - **Those two reasons rank last.** A case that would go to review without the cut-off still does, for the same reason. So the calendar has to cover a whole window, even the days after the cut-off.
 - **No review entry's `last_day_to_act` is after it,** whatever the reason, and whichever book the case is in. So that day may be before the case's stage started, as C2's is.
 

@@ -145,3 +145,15 @@ test "however often the review list is run, each duplicate stays on it and no ca
       == open.map(case => case.id).sorted()
   }
 }
+
+test "only the newest book's cut-off counts for a case that's carried over twice" {
+  plan = plan_with(february_12)
+  case = refile.migrate(plan, [open_case("C2", "absent")], look_up).refiled[0].after
+  expect case.deadline == february_12
+
+  (cut_off, deadline) = each<(Day?, Day)>((none, in_2027(3, 8)), (february_12, february_12))
+  third = Book { name: "third", codes: [Code { id: "A", response_days: 60 }], cut_off }
+  onward = Plan.new(plan.new_book, third, [Route { old_code: "10.4", target: :single("A") }])
+  expect refile.migrate(onward, [case], look_up).refiled.map(entry => entry.after)
+    == [Case { ..case, book: "third", code: "A", deadline }]
+}
