@@ -1,7 +1,7 @@
 # Notes
 
 ## Open questions
-None.
+- Does taking a review entry apart count as building one? Callers' programs are meant to compile as they did before `last_day_to_act`, unless they build entries. But one that lists every field in a pattern, as in `Review { case, reason, facts } = entry`, has to add `..` or the new field. Stet asks that for any new field, even a private one, and an entry can't give the day without one.
 
 ## Rules that must always hold
 1. Every open case comes out exactly once: re-filed under one successor code, or on the review list with its reason.
