@@ -1,21 +1,14 @@
 # Notes
 
-## Open questions
-- Does taking a review entry apart count as building one? Callers' programs are meant to compile as they did before `last_day_to_act`, unless they build entries. But one that lists every field in a pattern, as in `Review { case, reason, facts } = entry`, has to add `..` or the new field. Stet asks that for any new field, even a private one, and an entry can't give the day without one.
-
 ## Rules that must always hold
-1. Every open case comes out exactly once: re-filed under one successor code, or on the review list with its reason.
-2. A re-filed case's deadline is the later of its old deadline and the end of its window. We never lose a day to respond.
-3. A split code is resolved only from facts that the lookup returned for that case's transaction, and never by a default guess.
-4. Closed cases come out unchanged.
-5. A case goes to review only for a reason that's true, and arrives there unchanged.
-6. Looking up facts never alters our records.
-7. A case is re-filed from a split only if no missing fact could have led to another successor, or to none.
-8. A case never goes to review for missing facts when its split is settled, as README.md defines that.
-9. A window's end is never guessed. It's from the successor's window for the case's own stage, and a rolled or business one ends on the right business day, using only days that the new book's calendar covers. A window that would end after the new book's cut-off ends on the cut-off instead.
-10. No re-filed case is due after the new book's cut-off.
-11. A cut-off never makes a deadline later than it would be without one.
-12. A review entry's last day to act is never after its case's deadline or the new book's cut-off, and is always one of the two.
+1. **Exactly once.** Every open case comes out exactly once: re-filed under one successor code, or on the review list with its reason.
+2. **Closed cases.** They come out unchanged.
+3. **No guessing.** A case is re-filed from a split only on the facts that the lookup returned for its transaction, and only if no missing fact could have led to another successor, or to none.
+4. **Records are only read.** Looking up facts never alters our records.
+5. **The later deadline.** A re-filed case's deadline is the later of its old deadline and the end of its window, so we never lose a day to respond. That end is never guessed. It's from the successor's window for the case's own stage, and a rolled or business one ends on the right business day, using only days that the new book's calendar covers.
+6. **The cut-off.** A window that would end after the new book's cut-off ends on it instead, and no re-filed case is due after it. It never makes a deadline later than it would be without one.
+7. **True reasons.** A case goes to review only for a reason that's true, and arrives there unchanged. It never goes for missing facts when its split is settled, as README.md defines that.
+8. **The last day to act.** A review entry's last day to act is never after its case's deadline or the new book's cut-off, and is always one of the two.
 
 ## Other rules
 - A window runs from the day that the case's stage started, which for first response is the day that it was opened. Migration changes neither the stage nor that day, so a case that's overdue under both codes stays overdue.
