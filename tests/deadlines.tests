@@ -1,102 +1,17 @@
 // Deadlines by stage of dispute, as a caller sees them.
-import refile {
-  Answer, Book, Branch, Calendar, Case, Code, Day, Fact, Plan, Reason, Refiled, Report, Review,
-  Route, Stage, Window, WindowKind,
-}
-import time
-
-fn day(date: Str) -> Day {
-  (time.Date.parse(date) else panic("{date} isn't a date")).day_number()
+import refile { Book, Calendar, Case, Code, Reason, Refiled, Report, Review, Stage, WindowKind }
+import ./helpers {
+  absent, business_book, cut_off_on, day, february_12, in_review, open_case, plan_for, present,
+  refiled, with_answer, without_lookup, year_2027,
 }
 
-const present = Fact { name: "card_present", value: true }
-const absent = Fact { name: "card_present", value: false }
-
-const year_2027 = Calendar {
-  first_day: day("2027-01-01"),
-  last_day: day("2027-12-31"),
-  holidays: ["2027-01-01", "2027-01-18", "2027-02-15", "2027-12-24"].map(day),
-}
-
-const new_book = Book {
-  name: "new",
-  codes: [
-    Code {
-      id: "13.2",
-      response_days: 10,
-      response_kind: :business,
-      pre_arbitration: Window { days: 30, kind: :rolled },
-    },
-    Code { id: "10.3", response_days: 20, arbitration: Window { days: 10 } },
-    Code { id: "10.4", response_days: 45 },
-  ],
-  calendar: year_2027,
-}
-
-// The new book, with another window for one code's first response.
+// The business book, with another window for one code's first response.
 fn with_first_window(id: Str, days: Size, kind: WindowKind) -> Book {
-  codes = new_book.codes.map(code => {
+  codes = business_book.codes.map(code => {
     if code.id == id { Code { ..code, response_days: days, response_kind: kind } } else { code }
   })
 
-  Book { ..new_book, codes }
-}
-
-// Code 41 goes to 13.2, 83 is split, and 99 has no route. The old book's windows and calendar
-// would give other deadlines, if they were ever used.
-fn plan_for(book: Book, old_cut_off: Day? = none) -> Plan {
-  window = Window { days: 99 }
-  codes = ["41", "83", "99"].map(id => Code {
-    id,
-    response_days: 99,
-    pre_arbitration: window,
-    arbitration: window,
-  })
-
-  branches: List<Branch> = [
-    Branch { conditions: [present], successor: "10.3" },
-    Branch { conditions: [absent], successor: "10.4" },
-  ]
-
-  calendar = Calendar { first_day: day("2026-01-01"), last_day: day("2028-12-31"), weekend: [] }
-  Plan.new(Book { name: "old", codes, calendar, cut_off: old_cut_off }, book, [
-    Route { old_code: "41", target: :single("13.2") },
-    Route { old_code: "83", target: :split(branches) },
-  ])
-}
-
-fn open_case(code: Str, opened_on: Str, due: Str, stage: Stage = :first_response) -> Case {
-  Case {
-    id: "1",
-    transaction: "t",
-    book: "old",
-    code,
-    opened_on: day(opened_on),
-    deadline: day(due),
-    status: :open,
-    stage,
-  }
-}
-
-fn without_lookup(case: Case, book: Book = new_book) -> Report {
-  refile.migrate(plan_for(book), [case], _ => panic("it shouldn't be looked up"))
-}
-
-fn with_answer(case: Case, answer: Answer, book: Book = new_book) -> Report {
-  refile.migrate(plan_for(book), [case], _ => answer)
-}
-
-// The report on a case that's due at the end of its new window.
-fn refiled(before: Case, code: Str, due: Str, facts: [Fact] = []) -> Report {
-  after = Case { ..before, book: "new", code, deadline: day(due) }
-  entry = Refiled { before, after, window_end: day(due), facts }
-  Report { refiled: [entry], review: [], closed: [] }
-}
-
-// The report on a case whose last day to act is its deadline, unless another is given.
-fn in_review(case: Case, reason: Reason, facts: [Fact] = [], act_by: Day? = none) -> Report {
-  entry = Review { case, reason, last_day_to_act: act_by else case.deadline, facts }
-  Report { refiled: [], review: [entry], closed: [] }
+  Book { ..business_book, codes }
 }
 
 test "a case in pre-arbitration gets that stage's window, from that stage's start" {
@@ -164,7 +79,7 @@ test "a business window skips weekends and holidays, and never counts its start"
 }
 
 test "a business window goes by the calendar's own weekend" {
-  book = Book { ..new_book, calendar: Calendar { ..year_2027, weekend: [:friday, :saturday] } }
+  book = Book { ..business_book, calendar: Calendar { ..year_2027, weekend: [:friday, :saturday] } }
   case = open_case("41", "2027-01-07", "2027-01-20")
   expect without_lookup(case, book) == refiled(case, "13.2", "2027-01-24")
 }
@@ -223,18 +138,15 @@ test "a split case whose window isn't covered keeps its facts for the reviewer" 
 }
 
 test "the new book can't borrow the old one's calendar, or give zero business days" {
-  expect plan_for(Book { ..new_book, calendar: none }) fails :no_calendar("new", "13.2")
+  expect plan_for(Book { ..business_book, calendar: none }) fails :no_calendar("new", "13.2")
   expect plan_for(with_first_window("13.2", 0, :business)) fails :zero_business_days("new", "13.2")
 }
 
 test "a caller can compare plans" {
-  expect plan_for(new_book) == plan_for(new_book)
-  expect plan_for(new_book) != plan_for(with_first_window("13.2", 10, :rolled))
+  expect plan_for(business_book) == plan_for(business_book)
+  expect plan_for(business_book) != plan_for(with_first_window("13.2", 10, :rolled))
 }
 
-fn cut_off_on(date: Str) -> Book { Book { ..new_book, cut_off: day(date) } }
-
-const february_12 = day("2027-02-12")
 const cut_book = cut_off_on("2027-02-12")
 
 test "a case whose stage started after the cut-off goes to review" {
@@ -273,7 +185,7 @@ test "a window that ends after the year 9999 is out of range, wherever the cut-o
 }
 
 test "the old book's cut-off doesn't count" {
-  plan = plan_for(new_book, each(none, some(february_12), some(day("2027-01-01"))))
+  plan = plan_for(business_book, each(none, some(february_12), some(day("2027-01-01"))))
   case = open_case("83", "2027-01-07", "2027-02-06")
   expect refile.migrate(plan, [case], _ => :found([absent]))
     == refiled(case, "10.4", "2027-02-21", [absent])
@@ -355,7 +267,7 @@ test "a case in review keeps its deadline, but its last day to act is the cut-of
 }
 
 test "its last day to act is its deadline if the new book has no cut-off, even if the old one has" {
-  plan = plan_for(new_book, each(none, some(february_12)))
+  plan = plan_for(business_book, each(none, some(february_12)))
   expect refile.migrate(plan, [due_february_19], _ => :found([]))
     == in_review(due_february_19, no_facts, act_by: day("2027-02-19"))
 }

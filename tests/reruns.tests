@@ -1,44 +1,17 @@
 // What a team does after a first run, in the ways that README.md shows.
-import refile { Answer, Book, Branch, Case, Code, Day, Fact, Plan, Reason, Report, Review, Route }
-import time
-
-fn in_2027(month: time.Month, day: time.Day) -> Day {
-  time.Date { year: 2027, month, day }.day_number()
+import refile { Answer, Book, Case, Code, Day, Plan, Reason, Report, Review, Route }
+import ./helpers {
+  absent, cut_off_on, day, february_12, february_6, moved, open_case, plain_book, plan_for, present,
 }
 
-const february_6 = in_2027(2, 6)
-const february_12 = in_2027(2, 12)
-const present = Fact { name: "card_present", value: true }
-const absent = Fact { name: "card_present", value: false }
+const cut_book = cut_off_on("2027-02-12", plain_book)
 
-fn plan_with(cut_off: Day?) -> Plan {
-  codes: List<Code> = [
-    Code { id: "10.3", response_days: 20 },
-    Code { id: "10.4", response_days: 45 },
-  ]
-  branches: List<Branch> = [
-    Branch { conditions: [present], successor: "10.3" },
-    Branch { conditions: [absent], successor: "10.4" },
-  ]
-
-  Plan.new(
-    Book { name: "old", codes: [Code { id: "83", response_days: 30 }] },
-    Book { name: "new", codes, cut_off },
-    [Route { old_code: "83", target: :split(branches) }],
-  )
-}
-
-fn open_case(id: Str, transaction: Str) -> Case {
-  opened_on = in_2027(1, 7)
-  Case { id, transaction, book: "old", code: "83", opened_on, deadline: february_6, status: :open }
-}
-
-fn moved(case: Case, code: Str, deadline: Day) -> Case {
-  Case { ..case, book: "new", code, deadline }
-}
-
-// Each transaction is named for what's on record about its card.
 type Card = present | absent | unknown
+
+// A split case whose transaction is named for what's on record about its card.
+fn card_case(id: Str, card: Card) -> Case {
+  Case { ..open_case("83", id: id), transaction: card.name }
+}
 
 fn look_up(transaction: Str) -> Answer {
   match transaction {
@@ -49,19 +22,19 @@ fn look_up(transaction: Str) -> Answer {
 }
 
 test "a cut-off that's entered late shows in the saved cases, and their originals correct them" {
-  originals = [open_case("C1", "absent"), open_case("C2", "present")]
-  saved = refile.migrate(plan_with(none), originals, look_up).refiled.map(entry => entry.after)
+  originals = [card_case("C1", :absent), card_case("C2", :present)]
+  saved = refile.migrate(plan_for(plain_book), originals, look_up).refiled.map(entry => entry.after)
   expect saved
-    == [moved(originals[0], "10.4", in_2027(2, 21)), moved(originals[1], "10.3", february_6)]
+    == [moved(originals[0], "10.4", "2027-02-21"), moved(originals[1], "10.3", "2027-02-06")]
 
-  plan = plan_with(february_12)
+  plan = plan_for(cut_book)
   expect refile.migrate(plan, saved, look_up).review == [
     Review { case: saved[0], reason: :wrong_book, last_day_to_act: february_12 },
     Review { case: saved[1], reason: :wrong_book, last_day_to_act: february_6 },
   ]
 
   expect refile.migrate(plan, originals, look_up).refiled.map(entry => entry.after)
-    == [moved(originals[0], "10.4", february_12), moved(originals[1], "10.3", february_6)]
+    == [moved(originals[0], "10.4", "2027-02-12"), moved(originals[1], "10.3", "2027-02-06")]
 }
 
 // Days are counted from the cut-off, and fall on both sides of it.
@@ -72,13 +45,13 @@ test "the saved cases that are found late are just those that the cut-off would 
   rows: List<DrawnCase>,
 ) {
   cases = List.filled_by(rows.size, at => Case {
-    ..open_case("{at}", rows[at].card.name),
+    ..card_case("{at}", rows[at].card),
     opened_on: february_12 + rows[at].opened_on,
     deadline: february_12 + rows[at].deadline,
   })
 
-  plan = plan_with(february_12)
-  saved = refile.migrate(plan_with(none), cases, look_up).refiled
+  plan = plan_for(cut_book)
+  saved = refile.migrate(plan_for(plain_book), cases, look_up).refiled
   if_on_time = refile.migrate(plan, cases, look_up).refiled
 
   checked = refile.migrate(plan, saved.map(entry => entry.after), look_up)
@@ -92,9 +65,9 @@ fn run_review_again(plan: Plan, report: Report, lookup: readonly fn(Str) -> Answ
 }
 
 test "a duplicate is held back when the review list is run again, until it's settled" {
-  plan = plan_with(february_12)
-  c1 = open_case("C1", "absent")
-  c2 = open_case("C2", "unknown")
+  plan = plan_for(cut_book)
+  c1 = card_case("C1", :absent)
+  c2 = card_case("C2", :unknown)
   first = refile.migrate(plan, [c1, Case { ..c1, status: :closed }, c2], look_up)
 
   duplicate = Review { case: c1, reason: :duplicate_id, last_day_to_act: february_6 }
@@ -102,18 +75,18 @@ test "a duplicate is held back when the review list is run again, until it's set
   expect first.review == [duplicate, Review { case: c2, reason, last_day_to_act: february_6 }]
 
   second = run_review_again(plan, first, _ => :found([absent]))
-  expect second.refiled.map(entry => entry.after) == [moved(c2, "10.4", february_12)]
+  expect second.refiled.map(entry => entry.after) == [moved(c2, "10.4", "2027-02-12")]
   expect second.review == [duplicate]
 
   // Someone finds that the closed row is the wrong one.
   third = run_review_again(plan, Report { ..second, closed: [] }, look_up)
-  expect third.refiled.map(entry => entry.after) == [moved(c1, "10.4", february_12)]
+  expect third.refiled.map(entry => entry.after) == [moved(c1, "10.4", "2027-02-12")]
 }
 
 test "a duplicate that's held back learns of a cut-off that's entered late" {
-  case = Case { ..open_case("C1", "absent"), deadline: in_2027(2, 19) }
-  first = refile.migrate(plan_with(none), [case, Case { ..case, status: :closed }], look_up)
-  expect run_review_again(plan_with(february_12), first, look_up).review
+  case = Case { ..card_case("C1", :absent), deadline: day("2027-02-19") }
+  first = refile.migrate(plan_for(plain_book), [case, Case { ..case, status: :closed }], look_up)
+  expect run_review_again(plan_for(cut_book), first, look_up).review
     == [Review { case, reason: :duplicate_id, last_day_to_act: february_12 }]
 }
 
@@ -125,14 +98,14 @@ test "however often the review list is run, each duplicate stays on it and no ca
   later_answers: [Card; 3],
 ) {
   cases = rows.map(row => Case {
-    ..open_case("{row.id}", row.card.name),
+    ..card_case("{row.id}", row.card),
     status: if row.is_open { :open } else { :closed },
   })
 
   open = cases.filter(case => case.status == :open)
   duplicates = open.filter(case => cases.count(other => other.id == case.id) > 1)
 
-  plan = plan_with(february_12)
+  plan = plan_for(cut_book)
   var report = refile.migrate(plan, cases, look_up)
   var refiled = report.refiled.map(entry => entry.before)
   for card in later_answers {
@@ -147,11 +120,11 @@ test "however often the review list is run, each duplicate stays on it and no ca
 }
 
 test "only the newest book's cut-off counts for a case that's carried over twice" {
-  plan = plan_with(february_12)
-  case = refile.migrate(plan, [open_case("C2", "absent")], look_up).refiled[0].after
+  plan = plan_for(cut_book)
+  case = refile.migrate(plan, [card_case("C2", :absent)], look_up).refiled[0].after
   expect case.deadline == february_12
 
-  (cut_off, deadline) = each<(Day?, Day)>((none, in_2027(3, 8)), (february_12, february_12))
+  (cut_off, deadline) = each<(Day?, Day)>((none, day("2027-03-08")), (february_12, february_12))
   third = Book { name: "third", codes: [Code { id: "A", response_days: 60 }], cut_off }
   onward = Plan.new(plan.new_book, third, [Route { old_code: "10.4", target: :single("A") }])
   expect refile.migrate(onward, [case], look_up).refiled.map(entry => entry.after)
