@@ -1,7 +1,7 @@
 // The books, cases and reports that the tests in this folder share.
 import refile {
   Answer, Book, Branch, Calendar, Case, Code, Day, Fact, Plan, Reason, Refiled, Report, Review,
-  Route, Stage, Window,
+  Route, Stage, Window, WindowKind,
 }
 import time
 
@@ -43,6 +43,15 @@ pub const business_book = Book {
   ..plain_book,
   codes: plain_book.codes.map(code => if code.id == "13.2" { business_code } else { code }),
   calendar: year_2027,
+}
+
+// The business book, with another window for one code's first response.
+pub fn with_first_window(id: Str, days: Size, kind: WindowKind) -> Book {
+  codes = business_book.codes.map(code => {
+    if code.id == id { Code { ..code, response_days: days, response_kind: kind } } else { code }
+  })
+
+  Book { ..business_book, codes }
 }
 
 pub fn cut_off_on(date: Str, book: Book = business_book) -> Book {
