@@ -278,93 +278,6 @@ test "a batch comes out as the sample plan reads on paper" (rows: List<Row>) {
   expect report.closed == closed
 }
 
-// A split of code 83, which is entered as a table with a row for each combination.
-const sales: List<Branch> = [
-  Branch { conditions: [yes("card_present"), yes("goods_arrived")], successor: "10.3" },
-  Branch { conditions: [yes("card_present"), no("goods_arrived")], successor: "10.3" },
-  Branch { conditions: [no("card_present"), yes("goods_arrived")], successor: "10.4" },
-  Branch { conditions: [no("card_present"), no("goods_arrived")], successor: "13.1" },
-]
-
-const case_83 = Case { ..open_case("1", "83", 20_830), opened_on: 20_800 }
-
-fn migrate_83(branches: [Branch], answer: Answer) -> Report {
-  old_book = Book { name: "old", codes: [Code { id: "83", response_days: 30 }] }
-  codes: List<Code> = [
-    Code { id: "10.3", response_days: 20 },
-    Code { id: "10.4", response_days: 45 },
-    Code { id: "13.1", response_days: 40 },
-  ]
-
-  route = Route { old_code: "83", target: :split(branches) }
-  migrate(Plan.new(old_book, Book { name: "new", codes }, [route]), [case_83], _ => answer)
-}
-
-fn refiled_83(code: Str, deadline: Day, window_end: Day, facts: [Fact]) -> Report {
-  after = Case { ..case_83, book: "new", code, deadline }
-  entry = Refiled { before: case_83, after, window_end, facts }
-  Report { refiled: [entry], review: [], closed: [] }
-}
-
-fn reasons(report: Report) -> List<Text> { report.review.map(entry => "{entry.reason}") }
-
-test "a table's rows settle a split together, and only the returned facts are recorded" {
-  facts: List<Fact> = [yes("card_present")]
-  expect migrate_83(sales, :found(facts)) == refiled_83("10.3", 20_830, 20_820, facts)
-}
-
-test "a fact is needed if it could lead to another successor" {
-  expect reasons(migrate_83(sales, :found([no("card_present")])))
-    == ["missing facts: goods_arrived"]
-}
-
-test "the fact that every branch asks for may be the one that isn't needed" {
-  branches = [Branch { conditions: [yes("card_present")], successor: "10.4" }, sales[2], sales[3]]
-  facts: List<Fact> = [yes("goods_arrived")]
-  expect migrate_83(branches, :found(facts)) == refiled_83("10.4", 20_845, 20_845, facts)
-}
-
-test "a fact is needed if it could lead to no successor" {
-  expect reasons(migrate_83([sales[0], sales[2], sales[3]], :found([yes("card_present")])))
-    == ["missing facts: goods_arrived"]
-}
-
-test "a contradiction goes to review, even in a fact that isn't needed" {
-  answer = Answer.found([yes("card_present"), yes("goods_arrived"), no("goods_arrived")])
-  expect reasons(migrate_83(sales, answer)) == ["contradictory facts: goods_arrived"]
-}
-
-test "a split that always leads to one successor needs no facts, but the lookup has to answer" {
-  branches = [yes("card_present"), no("card_present")].map(fact => Branch {
-    conditions: [fact],
-    successor: "10.3",
-  })
-
-  expect migrate_83(branches, :found([])) == refiled_83("10.3", 20_830, 20_820, [])
-  expect reasons(migrate_83(branches, :unavailable("offline"))) == ["the lookup failed: offline"]
-}
-
-// Has a branch for each of f1 to f40 being the first that's true, and a last one for none.
-fn first_of_forty() -> List<Branch> {
-  List.filled_by(41, last => Branch {
-    conditions: List.filled_by(min(last + 1, 40), at => Fact {
-      name: "f{at + 1}",
-      value: at == last,
-    }),
-    successor: "10.4",
-  })
-}
-
-test "forty missing facts aren't needed if the branches leave no gap" {
-  expect migrate_83(first_of_forty(), :found([])) == refiled_83("10.4", 20_845, 20_845, [])
-}
-
-test "forty missing facts are all needed if one combination has no branch" {
-  names = List.filled_by(40, at => "f{at + 1}")
-  expect reasons(migrate_83(first_of_forty()[..40], :found([])))
-    == ["missing facts: {names.join(", ")}"]
-}
-
 fn message(reason: Reason) -> Text { "{reason}" }
 
 test message {

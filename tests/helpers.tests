@@ -14,6 +14,8 @@ pub const february_12 = day("2027-02-12")
 
 pub const present = Fact { name: "card_present", value: true }
 pub const absent = Fact { name: "card_present", value: false }
+pub const arrived = Fact { name: "goods_arrived", value: true }
+pub const lost = Fact { name: "goods_arrived", value: false }
 
 // This book has no calendar, so all of its windows are in calendar days.
 pub const plain_book = Book {
@@ -22,6 +24,7 @@ pub const plain_book = Book {
     Code { id: "13.2", response_days: 30 },
     Code { id: "10.3", response_days: 20, arbitration: Window { days: 10 } },
     Code { id: "10.4", response_days: 45 },
+    Code { id: "13.1", response_days: 40 },
   ],
 }
 
@@ -65,7 +68,7 @@ const by_card: List<Branch> = [
 
 // Code 41 goes to 13.2, 83 is split, and 99 has no route. The old book's windows and calendar
 // would give other deadlines, if they were ever used.
-pub fn plan_for(book: Book, old_cut_off: Day? = none) -> Plan {
+pub fn plan_for(book: Book, old_cut_off: Day? = none, split_of_83: [Branch] = by_card) -> Plan {
   window = Window { days: 99 }
   codes = ["41", "83", "99"].map(id => Code {
     id,
@@ -77,7 +80,7 @@ pub fn plan_for(book: Book, old_cut_off: Day? = none) -> Plan {
   calendar = Calendar { first_day: day("2026-01-01"), last_day: day("2028-12-31"), weekend: [] }
   Plan.new(Book { name: "old", codes, calendar, cut_off: old_cut_off }, book, [
     Route { old_code: "41", target: :single("13.2") },
-    Route { old_code: "83", target: :split(by_card) },
+    Route { old_code: "83", target: :split(split_of_83) },
   ])
 }
 
@@ -114,9 +117,10 @@ pub fn moved(case: Case, code: Str, due: Str) -> Case {
   Case { ..case, book: "new", code, deadline: day(due) }
 }
 
-// The report on a case that's due at the end of its new window.
-pub fn refiled(before: Case, code: Str, due: Str, facts: [Fact] = []) -> Report {
-  entry = Refiled { before, after: moved(before, code, due), window_end: day(due), facts }
+// The report on a re-filed case whose window ends on its new deadline, unless another day is given.
+pub fn refiled(before: Case, code: Str, due: Str, facts: [Fact] = [], ends: Day? = none) -> Report {
+  after = moved(before, code, due)
+  entry = Refiled { before, after, window_end: ends else after.deadline, facts }
   Report { refiled: [entry], review: [], closed: [] }
 }
 
