@@ -1,8 +1,32 @@
 // Where a case's window ends, by its stage and the kind of window, and which deadline it keeps.
 import refile { Book, Calendar, Case, Reason, Report, Stage, WindowKind }
 import ./helpers {
-  absent, business_book, day, in_review, open_case, present, refiled, with_answer,
-  with_first_window, without_lookup, year_2027,
+  absent, arrived, business_book, day, february_6, in_review, open_case, plain_book, present,
+  refiled, with_answer, with_first_window, without_lookup, year_2027,
+}
+
+test "a re-filed case has the later deadline, and its entry gives the window's end" {
+  (old_deadline, due) = each(
+    ("2026-12-28", "2027-02-06"),
+    ("2027-02-05", "2027-02-06"),
+    ("2027-02-06", "2027-02-06"),
+    ("2027-02-07", "2027-02-07"),
+  )
+
+  case = open_case("41", "2027-01-07", old_deadline)
+  expect without_lookup(case, plain_book) == refiled(case, "13.2", due, ends: february_6)
+}
+
+test "an old deadline is taken as it's given, however odd" {
+  // These are before 1970, before the case was opened, and long after the old book's window.
+  (opened_on, old_deadline, due) = each(
+    ("1969-09-23", "1969-11-07", "1969-11-07"),
+    ("2027-01-07", "1970-01-01", "2027-02-06"),
+    ("2027-01-07", "9999-12-31", "9999-12-31"),
+  )
+
+  case = open_case("41", opened_on, old_deadline)
+  expect without_lookup(case, plain_book).refiled[0].after.deadline == day(due)
 }
 
 test "a case in pre-arbitration gets that stage's window, from that stage's start" {
@@ -53,6 +77,20 @@ test "a stage that started too early ranks after an unmapped code, and before a 
   (code, reason) = each(("99", Reason.unmapped_code), ("41", Reason.stage_before_opening))
   case = open_case(code, "2027-01-07", "2027-01-14", stage)
   expect without_lookup(case) == in_review(case, reason)
+}
+
+test "a deadline may be the last day of the year 9999, but no later" {
+  just_fits = open_case("41", "9999-12-01")
+  expect without_lookup(just_fits, plain_book) == refiled(just_fits, "13.2", "9999-12-31")
+
+  case = open_case("41", "9999-12-02")
+  expect without_lookup(case, plain_book) == in_review(case, :deadline_out_of_range("13.2"))
+}
+
+test "a split case whose deadline is out of range keeps its facts for the reviewer" {
+  case = open_case("30", "9999-12-31")
+  expect with_answer(case, :found([absent, arrived]), plain_book)
+    == in_review(case, :deadline_out_of_range("10.4"), [absent, arrived])
 }
 
 test "a later stage's deadline can be out of range" {

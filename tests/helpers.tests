@@ -25,6 +25,7 @@ pub const plain_book = Book {
     Code { id: "10.3", response_days: 20, arbitration: Window { days: 10 } },
     Code { id: "10.4", response_days: 45 },
     Code { id: "13.1", response_days: 40 },
+    Code { id: "30", response_days: 60 },  // The old book has a code 30 too.
   ],
 }
 
@@ -66,11 +67,17 @@ const by_card: List<Branch> = [
   Branch { conditions: [absent], successor: "10.4" },
 ]
 
-// Code 41 goes to 13.2, 83 is split, and 99 has no route. The old book's windows and calendar
-// would give other deadlines, if they were ever used.
+const by_delivery: List<Branch> = [
+  Branch { conditions: [present], successor: "10.3" },
+  Branch { conditions: [absent, arrived], successor: "10.4" },
+  Branch { conditions: [absent, lost], successor: "30" },
+]
+
+// Code 41 goes to 13.2, 83 and 30 are split, and 99 has no route. The old book's windows and
+// calendar would give other deadlines, if they were ever used.
 pub fn plan_for(book: Book, old_cut_off: Day? = none, split_of_83: [Branch] = by_card) -> Plan {
   window = Window { days: 99 }
-  codes = ["41", "83", "99"].map(id => Code {
+  codes = ["41", "83", "30", "99"].map(id => Code {
     id,
     response_days: 99,
     pre_arbitration: window,
@@ -81,6 +88,7 @@ pub fn plan_for(book: Book, old_cut_off: Day? = none, split_of_83: [Branch] = by
   Plan.new(Book { name: "old", codes, calendar, cut_off: old_cut_off }, book, [
     Route { old_code: "41", target: :single("13.2") },
     Route { old_code: "83", target: :split(split_of_83) },
+    Route { old_code: "30", target: :split(by_delivery) },
   ])
 }
 

@@ -1,7 +1,8 @@
 // What a team does after a first run, in the ways that README.md shows.
 import refile { Answer, Book, Case, Code, Day, Plan, Reason, Report, Review, Route }
 import ./helpers {
-  absent, cut_off_on, day, february_12, february_6, moved, open_case, plain_book, plan_for, present,
+  absent, cut_off_on, day, february_12, february_6, in_review, lost, moved, open_case, plain_book,
+  plan_for, present, with_answer, without_lookup,
 }
 
 const cut_book = cut_off_on("2027-02-12", plain_book)
@@ -19,6 +20,18 @@ fn look_up(transaction: Str) -> Answer {
     "absent" => :found([absent])
     else => :found([])
   }
+}
+
+test "a second run doesn't re-file a case again, though its new code is also an old one" {
+  case = with_answer(open_case("30"), :found([absent, lost]), plain_book).refiled[0].after
+  expect case.code == "30"
+  expect without_lookup(case, plain_book) == in_review(case, :wrong_book)
+}
+
+test "a second run doesn't call a re-filed case's code unknown" {
+  case = without_lookup(open_case("41"), plain_book).refiled[0].after
+  expect case.code == "13.2"
+  expect without_lookup(case, plain_book) == in_review(case, :wrong_book)
 }
 
 test "a cut-off that's entered late shows in the saved cases, and their originals correct them" {
