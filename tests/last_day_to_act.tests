@@ -1,5 +1,5 @@
 // The date that a review entry gives the team to work to.
-import refile { Case, Reason, Review }
+import refile { Branch, Case, Doubt, Reason, Review }
 import ./helpers {
   absent, business_book, cut_off_on, day, february_12, in_review, open_case, plan_for, present,
   refiled, with_answer, without_lookup,
@@ -35,6 +35,29 @@ test "the cut-off is the last day to act whatever the lookup answers" {
   contradictory = Reason.in_doubt(:contradictory_facts(["card_present"]))
   expect with_answer(case, :found([present, absent]), cut_book)
     == in_review(case, contradictory, [present, absent], act_by: february_12)
+}
+
+test "the cut-off is the last day to act if the facts fit two successors, or none" {
+  // A plan may have two branches with the same conditions.
+  twins = ["10.4", "10.3"].map(successor => Branch { conditions: [absent], successor })
+  (branches, doubt) = each<(List<Branch>, Doubt)>(
+    (twins, :conflicting_successors("10.4", "10.3")),
+    ([Branch { conditions: [present], successor: "10.3" }], :no_successor_fits),
+  )
+
+  plan = plan_for(cut_book, split_of_83: branches)
+  expect refile.migrate(plan, [due_february_19], _ => :found([absent]))
+    == in_review(due_february_19, :in_doubt(doubt), [absent], act_by: february_12)
+}
+
+test "the cut-off is the last day to act if a stage started too early, or has no window" {
+  early = Case { ..due_february_19, stage: :arbitration(day("2027-01-19")) }
+  expect without_lookup(early, cut_book)
+    == in_review(early, :stage_before_opening, act_by: february_12)
+
+  same_day = Case { ..due_february_19, stage: :arbitration(day("2027-01-20")) }
+  expect with_answer(same_day, :found([absent]), cut_book)
+    == in_review(same_day, :no_window("10.4", same_day.stage), [absent], act_by: february_12)
 }
 
 test "the cut-off is the last day to act for a case that the plan doesn't cover, in any book" {

@@ -1,8 +1,8 @@
 // What a team does after a first run, in the ways that README.md shows.
 import refile { Answer, Book, Case, Code, Day, Plan, Reason, Report, Review, Route }
 import ./helpers {
-  absent, cut_off_on, day, february_12, february_6, in_review, lost, moved, open_case, plain_book,
-  plan_for, present, with_answer, without_lookup,
+  absent, cut_off_on, day, february_12, february_6, in_review, lost, moved, no_lookup, open_case,
+  plain_book, plan_for, present, refiled, with_answer, without_lookup,
 }
 
 const cut_book = cut_off_on("2027-02-12", plain_book)
@@ -50,6 +50,16 @@ test "a cut-off that's entered late shows in the saved cases, and their original
     == [moved(originals[0], "10.4", "2027-02-12"), moved(originals[1], "10.3", "2027-02-06")]
 }
 
+test "an original that's run with its re-filed case makes both duplicates" {
+  original = open_case("83")
+  saved = with_answer(original, :found([absent]), cut_book).refiled[0].after
+  expect saved == moved(original, "10.4", "2027-02-12")
+  expect refile.migrate(plan_for(cut_book), [original, saved], no_lookup).review == [
+    Review { case: original, reason: :duplicate_id, last_day_to_act: february_6 },
+    Review { case: saved, reason: :duplicate_id, last_day_to_act: february_12 },
+  ]
+}
+
 // Days are counted from the cut-off, and fall on both sides of it.
 type Offset = Int where -50 <= it <= 10
 data DrawnCase { card: Card, opened_on: Offset, deadline: Offset }
@@ -94,6 +104,16 @@ test "a duplicate is held back when the review list is run again, until it's set
   // Someone finds that the closed row is the wrong one.
   third = run_review_again(plan, Report { ..second, closed: [] }, look_up)
   expect third.refiled.map(entry => entry.after) == [moved(c1, "10.4", "2027-02-12")]
+}
+
+test "a duplicate is re-filed if the review list is run again without the closed cases" {
+  plan = plan_for(cut_book)
+  c1 = card_case("C1", :absent)
+  closed = ["C1", "C2", "C2"].map(id => Case { ..card_case(id, :absent), status: :closed })
+  first = refile.migrate(plan, [c1] + closed, look_up)
+  expect first == Report { ..in_review(c1, :duplicate_id), closed }
+  expect refile.migrate(plan, first.review.map(entry => entry.case), look_up)
+    == refiled(c1, "10.4", "2027-02-12", [absent])
 }
 
 test "a duplicate that's held back learns of a cut-off that's entered late" {

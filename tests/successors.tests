@@ -1,6 +1,8 @@
 // Which facts a split case needs, and which successor they give it.
 import refile { Answer, Branch, Fact, Report }
-import ./helpers { absent, arrived, day, lost, open_case, plain_book, plan_for, present, refiled }
+import ./helpers {
+  absent, arrived, cut_off_on, day, lost, open_case, plain_book, plan_for, present, refiled,
+}
 
 const case_83 = open_case("83")
 const january_27 = day("2027-01-27")  // Its window under 10.3 ends on this day.
@@ -49,6 +51,15 @@ test "a split that always leads to one successor needs no facts, but the lookup 
   expect with_split(branches, :found([]))
     == refiled(case_83, "10.3", "2027-02-06", ends: january_27)
   expect reasons(with_split(branches, :unavailable("offline"))) == ["the lookup failed: offline"]
+}
+
+test "missing facts are all named, even one that can't matter, but that one isn't needed" {
+  branches = sales[..3] + [Branch { conditions: [absent, lost], successor: "10.4" }]
+  plan = plan_for(cut_off_on("2027-02-12", plain_book), split_of_83: branches)
+  expect reasons(refile.migrate(plan, [case_83], _ => :found([])))
+    == ["missing facts: card_present, goods_arrived"]
+  expect refile.migrate(plan, [case_83], _ => :found([absent]))
+    == refiled(case_83, "10.4", "2027-02-12", [absent])
 }
 
 // Has a branch for each of f1 to f40 being the first that's true, and a last one for none.
