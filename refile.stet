@@ -6,10 +6,11 @@ must be proved
 must not panic
 must terminate
 
-import time
 import ./calendars
+import ./chargebacks
 import ./coverage { Searches }
 import ./plan as plans
+import ./reports
 import ./splits
 import ./windows
 
@@ -27,78 +28,16 @@ pub type WindowKind = windows.WindowKind
 pub type Branch = splits.Branch
 pub type Fact = splits.Fact
 pub type Doubt = splits.Doubt
+pub type Case = chargebacks.Case
+pub type Status = chargebacks.Status
+pub type Answer = chargebacks.Answer
+pub type Report = reports.Report
+pub type Refiled = reports.Refiled
+pub type Review = reports.Review
+pub type Reason = reports.Reason
 
 // Days since January 1, 1970, as a Date's day_number returns them.
 pub type Day = calendars.Day
-
-pub type Status = open | closed
-
-pub data Case {
-  id: Text,
-  transaction: Text,
-  book: Text,  // The name of the book that its code is from.
-  code: Text,
-  opened_on: Day,
-  deadline: Day,
-  status: Status,
-  stage: Stage = :first_response,
-}
-
-fn Case.stage_started_on(self) -> Day {
-  match @stage {
-    :first_response => @opened_on
-    :pre_arbitration(day) | :arbitration(day) => day
-  }
-}
-
-// What the caller's lookup knows of a transaction. One that isn't on record has no facts.
-pub type Answer = found(List<Fact>) | unavailable(Text)
-
-// The facts are those that the lookup returned. There are none if it failed or wasn't asked.
-// The new deadline is the later of the old one and window_end, which is never after the cut-off.
-pub data Refiled { before: Case, after: Case, window_end: Day, facts: List<Fact> }
-
-// The case is unchanged, so its deadline may be after the new book's cut-off. The date to work to
-// is last_day_to_act, which is the earlier of the two.
-pub data Review { case: Case, reason: Reason, last_day_to_act: Day, facts: List<Fact> = [] }
-
-pub type Reason =
-  | duplicate_id  // Another case in the list, open or closed, has the same id.
-  | wrong_book    // It isn't filed in the old book, perhaps because it's been re-filed already.
-  | unknown_code
-  | unmapped_code
-  | stage_before_opening
-  | lookup_failed(Text)
-  | in_doubt(Doubt)
-  | no_window(successor: Text, stage: Stage)
-  | window_not_covered(successor: Text)
-  | deadline_out_of_range(successor: Text)
-  | stage_after_cut_off(cut_off: Day)
-  | deadline_after_cut_off(cut_off: Day)  // It can't keep its old deadline and meet the cut-off.
-
-Reason is Shown {
-  fn text(self) -> Text {
-    match self {
-      :duplicate_id => "another case has the same id"
-      :wrong_book => "it isn't filed in the old book"
-      :unknown_code => "its code isn't in the old book"
-      :unmapped_code => "its code has no successor"
-      :stage_before_opening => "its stage started before it was opened"
-      :lookup_failed(why) => "the lookup failed: {why}"
-      :in_doubt(doubt) => "{doubt}"
-      :no_window(successor, stage) => "{successor} has no window for {stage.title()}"
-      :window_not_covered(successor) => "the calendar doesn't cover its window under {successor}"
-      :deadline_out_of_range(successor) => "its deadline under {successor} is after the year 9999"
-      :stage_after_cut_off(day) =>
-        "its stage started after the cut-off, {time.Date.from_day_number(day)}"
-      :deadline_after_cut_off(day) =>
-        "its old deadline is after the cut-off, {time.Date.from_day_number(day)}"
-    }
-  }
-}
-
-// Each list keeps the order of the cases that were passed in.
-pub data Report { refiled: List<Refiled>, review: List<Review>, closed: List<Case> }
 
 // Re-files each open case or sends it to review, and passes the closed ones through. The lookup is
 // given a transaction's id, once for each open case that needs its split resolved.
