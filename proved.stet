@@ -4,7 +4,9 @@
 // that promises nothing, so it stands for a lookup that may answer anything, and differently each
 // time.
 import ./coverage { Searches }
-import ./refile { Answer, Book, Case, Fact, Plan, Report, Review, needs_facts }
+import ./decisions
+import ./refile { Answer, Book, Case, Fact, Plan, Report, Review }
+import ./rules { needs_facts }
 
 pub port AnyRecords {
   facts_of(transaction: Str) readonly -> Answer
@@ -13,8 +15,8 @@ pub port AnyRecords {
 pub fn migrate_with_any_lookup(plan: Plan, cases: [Case]) -> Report {
   // The lookup is asked once for each case that needs it, and about no other transaction.
   claim if succeeds {
-    AnyRecords.facts_of.calls.size == refile.ask.calls.size
-      and refile.ask.calls.size == cases.count(case => needs_facts(plan, cases, case))
+    AnyRecords.facts_of.calls.size == decisions.ask.calls.size
+      and decisions.ask.calls.size == cases.count(case => needs_facts(plan, cases, case))
   }
 
   claim before AnyRecords.facts_of(asked) {
@@ -57,8 +59,8 @@ pub fn a_cut_off_never_delays(
   claim result
 
   var first = copy searches, second = copy searches
-  with_it = refile.decide(cut, case, _ => answer, edit first)
-  without_it = refile.decide(whole, case, _ => answer, edit second)
+  with_it = decisions.decide(cut, case, _ => answer, edit first)
+  without_it = decisions.decide(whole, case, _ => answer, edit second)
 
   match (with_it, without_it) {
     (:refiled(entry), :refiled(other)) => entry.after.deadline <= other.after.deadline
