@@ -6,10 +6,10 @@ part proofs/decisions
 import ./calendars { Day }
 import ./chargebacks { Answer, Case }
 import ./coverage { Searches }
-import ./plan as plans { Plan }
+import ./plan as plans { Book, Plan, Route }
 import ./reports { Reason, Refiled, Review }
 import ./rules
-import ./splits { Fact }
+import ./splits { Branch, Fact }
 
 pub type Outcome = refiled(Refiled) | review(Review)
 
@@ -36,62 +36,82 @@ pub fn decide(
     rules.reports_the_lookup(plan, entry) and entry.reason is not :duplicate_id
   }
 
-  if case.book != plan.old_book.name { return :review(for_review(plan, case, :wrong_book)) }
-  if plan.old_book.code(case.code) is none { return :review(for_review(plan, case, :unknown_code)) }
+  var facts = List<Fact>()
 
-  route = plan.mapping.first_where(route => route.old_code == case.code)
-    else return :review(for_review(plan, case, :unmapped_code))
-
-  if case.stage_started_on() < case.opened_on {
-    return :review(for_review(plan, case, :stage_before_opening))
-  }
-
-  match route.target {
-    :single(successor) => file_under(plan, successor, case, [])
-    :split(branches) => match ask(case.transaction, lookup) {
-      :unavailable(why) => :review(for_review(plan, case, :lookup_failed(why)))
-      :found(facts) => match splits.choose(branches, facts, edit searches) {
-        :chosen(successor) => file_under(plan, successor, case, facts)
-        :in_doubt(doubt) => :review(for_review(plan, case, :in_doubt(doubt), facts))
+  // Each step fails with its reason for review, so the reasons rank in the order of the checks.
+  {
+    route = find_route(plan, case)
+    if case.stage_started_on() < case.opened_on { fail Reason.stage_before_opening }
+    successor = match route.target {
+      :single(only) => only
+      :split(branches) => {
+        facts = look_up_facts(case, lookup)
+        resolve_split(branches, facts, edit searches)
       }
     }
+
+    whole_end = find_whole_window_end(plan, successor, case)
+    proof window_has_an_end(plan, case, facts, successor, whole_end)
+    check_cut_off(plan.new_book, case)
+    :refiled(file_under(plan.new_book, successor, case, whole_end, facts))
+  } catch reason {
+    :review(for_review(plan, case, reason, facts))
+  }
+}
+
+fn find_route(plan: Plan, case: Case) -> read Route fails Reason {
+  if case.book != plan.old_book.name { fail :wrong_book }
+  if plan.old_book.code(case.code) is none { fail :unknown_code }
+  plan.mapping.first_where(route => route.old_code == case.code) else fail :unmapped_code
+}
+
+fn look_up_facts(case: Case, lookup: readonly fn(Str) -> Answer) -> List<Fact> fails Reason {
+  match take ask(case.transaction, lookup) {
+    :found(facts) => facts
+    :unavailable(why) => fail :lookup_failed(why)
   }
 }
 
 // A claim can't name the calls of a parameter, so the lookup is only ever called through this.
 pub fn ask(transaction: Str, lookup: readonly fn(Str) -> Answer) -> Answer { lookup(transaction) }
 
-fn file_under(plan: Plan, successor: Str, case: Case, take facts: List<Fact>) -> Outcome {
+fn resolve_split(branches: [Branch], facts: [Fact], edit searches: Searches) -> Text fails Reason {
+  match take splits.choose(branches, facts, edit searches) {
+    :chosen(successor) => successor
+    :in_doubt(doubt) => fail :in_doubt(doubt)
+  }
+}
+
+// Returns the day that the case's window under this successor would end if there were no cut-off.
+fn find_whole_window_end(plan: Plan, successor: Str, case: Case) -> Day fails Reason {
   proved require plans.lists(plan.new_book, successor)
 
-  book = plan.new_book
-  code = book.code(successor) else panic("a plan's successors are all in its new book")
-  window = code.window(case.stage)
-    else return :review(for_review(plan, case, :no_window(successor, case.stage), facts))
+  code = plan.new_book.code(successor) else panic("a plan's successors are all in its new book")
+  window = code.window(case.stage) else fail :no_window(successor, case.stage)
+  end = plan.whole_window_end(window, case.stage_started_on())
+    else fail :window_not_covered(successor)
+  Day.of(end) else fail :deadline_out_of_range(successor)
+}
 
-  end = plan.window_end(window, case.stage_started_on())
-    else return :review(for_review(plan, case, :window_not_covered(successor), facts))
+fn check_cut_off(book: Book, case: Case) fails Reason {
+  cut_off = book.cut_off else return
+  if case.stage_started_on() > cut_off { fail :stage_after_cut_off(cut_off) }
 
-  var window_end = Day.of(end)
-    else return :review(for_review(plan, case, :deadline_out_of_range(successor), facts))
+  // Re-filing it would either take days from it, or leave it due after the cut-off.
+  if case.deadline > cut_off { fail :deadline_after_cut_off(cut_off) }
+}
 
-  if book.cut_off is some(cut_off) {
-    proof window_has_an_end(plan, case, facts, successor, window_end)
-    if case.stage_started_on() > cut_off {
-      return :review(for_review(plan, case, :stage_after_cut_off(cut_off), facts))
-    }
-
-    // Re-filing it would either take days from it, or leave it due after the cut-off.
-    if case.deadline > cut_off {
-      return :review(for_review(plan, case, :deadline_after_cut_off(cut_off), facts))
-    }
-
-    window_end = min(window_end, cut_off)
-  }
-
+fn file_under(
+  book: Book,
+  take successor: Text,
+  case: Case,
+  whole_end: Day,
+  take facts: List<Fact>,
+) -> Refiled {
+  window_end = book.stop_at_cut_off(whole_end)
   deadline = max(case.deadline, window_end)
   after = Case { ..case, book: book.name, code: successor, deadline }
-  :refiled(Refiled { before: case, after, window_end, facts })
+  Refiled { before: case, after, window_end, facts }
 }
 
 pub fn for_review(
@@ -100,10 +120,5 @@ pub fn for_review(
   take reason: Reason,
   take facts: List<Fact> = [],
 ) -> Review {
-  last_day_to_act = match plan.new_book.cut_off {
-    some(cut_off) => min(case.deadline, cut_off)
-    none => case.deadline
-  }
-
-  Review { case, reason, last_day_to_act, facts }
+  Review { case, reason, last_day_to_act: plan.new_book.stop_at_cut_off(case.deadline), facts }
 }

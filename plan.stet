@@ -109,14 +109,20 @@ pub fn Plan.new(take old_book: Book, take new_book: Book, take mapping: List<Rou
   Plan { old_book, new_book, mapping, business_days }
 }
 
-// Returns none if the new book's calendar doesn't cover the window.
-internal fn Plan.window_end(self, window: Window, start: Day) -> Int? {
+// Returns where a window would end if there were no cut-off, or none if the new book's calendar
+// doesn't cover it.
+internal fn Plan.whole_window_end(self, window: Window, start: Day) -> Int? {
   proved require not windows.is_zero_business_days(window)
 
   window.end(start, @business_days)
 }
 
 pub fn Book.code(self, id: Str) -> read Code? { @codes.first_where(code => code.id == id) }
+
+// Returns this day, or the book's cut-off if that comes first.
+internal fn Book.stop_at_cut_off(self, day: Day) -> Day {
+  if @cut_off is some(cut_off) { min(day, cut_off) } else { day }
+}
 
 fn check_book(book: Book) fails PlanError {
   claim succeeds == is_sound_book(book)
