@@ -13,9 +13,11 @@ pub data Code {
   arbitration: Window? = none,
 }
 
+fn Code.first_response(self) -> Window { Window { days: @response_days, kind: @response_kind } }
+
 internal fn Code.window(self, stage: Stage) -> Window? {
   match stage {
-    :first_response => Window { days: @response_days, kind: @response_kind }
+    :first_response => @first_response()
     :pre_arbitration(_) => @pre_arbitration
     :arbitration(_) => @arbitration
   }
@@ -138,7 +140,7 @@ fn check_book(book: Book) fails PlanError {
       fail :code_listed_twice(book.name, code.id)
     }
 
-    check_window(code.window(:first_response), code, book)
+    check_window(code.first_response(), code, book)
     check_window(code.pre_arbitration, code, book)
     check_window(code.arbitration, code, book)
   }
