@@ -5,8 +5,9 @@
 // time.
 import ./coverage { Searches }
 import ./decisions
-import ./refile { Answer, Book, Case, Fact, Plan, Report, Review }
+import ./refile { Answer, Book, Branch, Case, Fact, Plan, Report, Review }
 import ./rules { needs_facts }
+import ./splits
 
 pub port AnyRecords {
   facts_of(transaction: Str) readonly -> Answer
@@ -73,6 +74,38 @@ pub fn a_cut_off_never_delays(
       and entry == Review { ..other, last_day_to_act: entry.last_day_to_act }
     (:refiled(_), :review(_)) => false
   }
+}
+
+// A choice is never one that fuller records would have made differently, as a guess could be.
+// It isn't a lemma, since a claim can't edit a Searches.
+pub fn more_facts_never_change_the_successor(
+  branches: [Branch],
+  some_facts: [Fact],
+  more_facts: [Fact],
+  edit searches: Searches,
+) -> ProofOnly<Bool> {
+  proved require every fact in some_facts { more_facts.has(fact) }
+  claim result
+
+  first = splits.choose(branches, some_facts, edit searches)
+  second = splits.choose(branches, more_facts, edit searches)
+
+  prove every branch in branches {
+    if splits.rules_out(some_facts, branch) { splits.rules_out(more_facts, branch) }
+  }
+
+  if first is :chosen(successor) {
+    prove if splits.is_consistent(more_facts) { splits.leaves_no_gap(more_facts, branches) }
+    prove every branch in branches {
+      branch.successor == successor or splits.rules_out(some_facts, branch)
+    }
+
+    prove every branch in branches {
+      branch.successor == successor or splits.rules_out(more_facts, branch)
+    }
+  }
+
+  proof_only(if first is :chosen(_) { second == first or not splits.is_consistent(more_facts) })
 }
 
 spec fn records_gave(case: Case, facts: [Fact]) -> Bool {

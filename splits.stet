@@ -220,33 +220,3 @@ pub spec fn has_conflict(facts: [Fact], branches: [Branch]) -> Bool {
     }
   }
 }
-
-// A choice is never one that fuller records would have made differently, as a guess could be.
-// This is only here to be proved. It isn't a lemma, since a claim can't edit a Searches.
-pub fn more_facts_never_change_the_successor(
-  branches: [Branch],
-  some_facts: [Fact],
-  more_facts: [Fact],
-  edit searches: Searches,
-) -> ProofOnly<Bool> {
-  proved require every fact in some_facts { more_facts.has(fact) }
-  claim result
-
-  first = choose(branches, some_facts, edit searches)
-  second = choose(branches, more_facts, edit searches)
-
-  prove every branch in branches {
-    if rules_out(some_facts, branch) { rules_out(more_facts, branch) }
-  }
-
-  if first is :chosen(successor) {
-    prove if is_consistent(more_facts) { leaves_no_gap(more_facts, branches) }
-    prove every branch in branches {
-      branch.successor == successor or rules_out(some_facts, branch)
-    }
-
-    prove not has_open_rival(branches, more_facts, successor)
-  }
-
-  proof_only(if first is :chosen(_) { second == first or not is_consistent(more_facts) })
-}
