@@ -21,20 +21,32 @@ pub fn decide(
   lookup: readonly fn(Str) -> Answer,
   edit searches: Searches,
 ) -> Outcome {
-  claim match result {
-    :refiled(entry) => entry.before == case and rules.is_refiled_rightly(plan, entry)
-    :review(entry) => entry.case == case and rules.has_true_reason(plan, entry)
+  // These are migrate's claims, for one case.
+  claim if result is :refiled(entry) {
+    entry.before == case
+      and rules.moves_to_the_new_book(plan, entry)
+      and rules.has_the_right_successor(plan, entry)
+      and rules.has_looked_up_facts(plan, entry.before, entry.facts)
   }
 
-  claim if result is :refiled(entry) { rules.has_its_full_time(plan, entry.after) }
-  claim if result is :refiled(entry) { not rules.is_after_cut_off(plan, entry.after.deadline) }
-  claim if result is :review(entry) { rules.gives_its_last_day(plan, entry) }
-  claim if result is :review(entry) { rules.has_no_earlier_reason(plan, entry) }
-  claim ask.calls.size == if rules.reaches_a_split(plan, case) { 1 } else { 0 }
-  claim if result is :refiled(entry) { rules.has_looked_up_facts(plan, entry.before, entry.facts) }
-  claim if result is :review(entry) {
-    rules.reports_the_lookup(plan, entry) and entry.reason is not :duplicate_id
+  claim if result is :refiled(entry) {
+    rules.keeps_the_later_deadline(entry)
+      and rules.gives_its_window_end(plan, entry)
+      and rules.has_its_full_time(plan, entry.after)
+      and not rules.is_after_cut_off(plan, entry.after.deadline)
+      and rules.stage_starts_in_time(plan, entry.before)
   }
+
+  claim if result is :review(entry) {
+    entry.case == case
+      and entry.reason is not :duplicate_id
+      and rules.has_true_reason(plan, entry)
+      and rules.reports_the_lookup(plan, entry)
+      and rules.has_no_earlier_reason(plan, entry)
+      and rules.gives_its_last_day(plan, entry)
+  }
+
+  claim ask.calls.size == if rules.reaches_a_split(plan, case) { 1 } else { 0 }
 
   var facts = List<Fact>()
 

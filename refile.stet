@@ -44,59 +44,74 @@ pub type Day = calendars.Day
 // Re-files each open case or sends it to review, and passes the closed ones through. The lookup is
 // given a transaction's id, once for each open case that needs its split resolved.
 pub fn migrate(plan: Plan, cases: [Case], lookup: readonly fn(Str) -> Answer) -> Report {
-  // Every open case comes out exactly once, and nothing else is re-filed or reviewed.
+  // Each group of claims states the rule of that name in NOTES.md. "Records are only read" is the
+  // `readonly` above, and proved.stet has the claims on the lookup itself and on two plans.
+
+  // Exactly once. Nothing else is re-filed or reviewed, and re-filing changes only a case's book,
+  // code and deadline.
   claim every case: Case {
     rules.times_reported(result, case)
       == if case.status == :open { cases.count(each => each == case) } else { 0 }
   }
 
+  claim every entry in result.refiled { rules.moves_to_the_new_book(plan, entry) }
+
+  // Closed cases.
   claim result.closed == cases.filter(case => case.status == :closed)
-  claim every entry in result.refiled { rules.is_refiled_rightly(plan, entry) }
+
+  // No guessing. The facts are those that `ask` returned, and proved.stet claims that they're the
+  // lookup's own.
+  claim every entry in result.refiled { rules.has_the_right_successor(plan, entry) }
+  claim every entry in result.refiled { rules.has_looked_up_facts(plan, entry.before, entry.facts) }
+
+  // The later deadline. Whatever the books say, the merchant never loses a day.
+  claim every entry in result.refiled { rules.keeps_the_later_deadline(entry) }
+  claim every entry in result.refiled { rules.gives_its_window_end(plan, entry) }
+  claim every entry in result.refiled { entry.after.deadline >= entry.before.deadline }
+  claim every entry in result.refiled { rules.has_its_full_time(plan, entry.after) }
+
+  // The cut-off. No one is given a date on which the network no longer takes a response. That a
+  // window stops there is part of gives_its_window_end.
+  claim every entry in result.refiled { not rules.is_after_cut_off(plan, entry.after.deadline) }
+
+  // True reasons.
   claim every entry in result.review { rules.has_true_reason(plan, entry) }
-  claim every entry in result.review { rules.has_no_earlier_reason(plan, entry) }
-
-  claim rules.keeps_order(result.refiled.map(entry => entry.before), cases)
-  claim rules.keeps_order(result.review.map(entry => entry.case), cases)
-
-  // An id that's twice in this list isn't re-filed, since its rows could go to different codes.
-  claim every entry in result.refiled { not rules.is_repeated(cases, entry.before.id) }
+  claim every entry in result.review { rules.reports_the_lookup(plan, entry) }
   claim every entry in result.review {
     (entry.reason is :duplicate_id) == rules.is_repeated(cases, entry.case.id)
   }
 
-  // The lookup is asked once for each case that needs it. The facts that these claims go by are
-  // those that `ask` returned, and proved.stet claims that they're the lookup's own.
-  claim decisions.ask.calls.size == cases.count(case => rules.needs_facts(plan, cases, case))
-  claim every entry in result.refiled { rules.has_looked_up_facts(plan, entry.before, entry.facts) }
-  claim every entry in result.review { rules.reports_the_lookup(plan, entry) }
-
-  // Whatever the books say, the merchant never loses a day, and no case is left on a dead code.
-  claim every entry in result.refiled { entry.after.deadline >= entry.before.deadline }
-  claim every entry in result.refiled { plans.lists(plan.new_book, entry.after.code) }
-
-  // Only the cut-off can shorten a window, and no deadline is before its case was opened.
-  claim every entry in result.refiled { rules.has_its_full_time(plan, entry.after) }
-
-  // No one is given a date on which the network no longer takes a response.
-  claim every entry in result.refiled { not rules.is_after_cut_off(plan, entry.after.deadline) }
+  // The last day to act.
   claim every entry in result.review { rules.gives_its_last_day(plan, entry) }
 
-  // A second run never re-files a case again, or says that its new code is at fault.
-  claim every entry in result.refiled {
-    entry.after.book == plan.new_book.name and entry.before.book != plan.new_book.name
-  }
+  // The remaining claims state rules from README.md.
 
+  // A case that has a reason for review isn't re-filed, and it's given the first that applies.
+  claim every entry in result.refiled { not rules.is_repeated(cases, entry.before.id) }
+  claim every entry in result.refiled { rules.stage_starts_in_time(plan, entry.before) }
+  claim every entry in result.review { rules.has_no_earlier_reason(plan, entry) }
+
+  // A second run never says that a re-filed case's new code is at fault.
   claim every entry in result.review {
     if entry.case.book == plan.new_book.name { entry.reason is :wrong_book | :duplicate_id }
   }
+
+  // The lists keep the order of the cases.
+  claim rules.keeps_order(result.refiled.map(entry => entry.before), cases)
+  claim rules.keeps_order(result.review.map(entry => entry.case), cases)
+
+  // The lookup is asked once for each case that needs it.
+  claim decisions.ask.calls.size == cases.count(case => rules.needs_facts(plan, cases, case))
 
   repeated = repeated_ids(cases)
   var searches = Searches.new()
   var report = Report { refiled: [], review: [], closed: [] }
   for at, case in cases {
-    // The prover can find these for itself, but only by a long search.
+    // Without these, the proof takes a long search, and doesn't always succeed.
     invariant rules.keeps_order(report.refiled.map(entry => entry.before), cases[..at])
     invariant rules.keeps_order(report.review.map(entry => entry.case), cases[..at])
+    invariant decisions.ask.calls.size
+      == cases[..at].count(each => rules.needs_facts(plan, cases, each))
 
     match case.status {
       :closed => report.closed.push(case)

@@ -9,6 +9,8 @@ import ./reports { Refiled, Report, Review }
 import ./splits { Fact }
 import ./windows { Window }
 
+// Where each case goes.
+
 pub spec fn times_reported(report: Report, case: Case) -> Int {
   report.refiled.count(entry => entry.before == case)
     + report.review.count(entry => entry.case == case)
@@ -24,6 +26,69 @@ pub spec fn keeps_order(some_cases: [Case], cases: [Case]) -> Bool {
 }
 
 pub spec fn is_repeated(cases: [Case], id: Str) -> Bool { cases.count(case => case.id == id) > 1 }
+
+pub spec fn moves_to_the_new_book(plan: Plan, entry: Refiled) -> Bool {
+  before = entry.before
+  after = entry.after
+
+  before.book == plan.old_book.name
+    and after
+      == Case { ..before, book: plan.new_book.name, code: after.code, deadline: after.deadline }
+}
+
+// Successors.
+
+pub spec fn has_the_right_successor(plan: Plan, entry: Refiled) -> Bool {
+  leads_to(plan, entry.before.code, entry.facts, entry.after.code)
+}
+
+pub spec fn leads_to(plan: Plan, old_code: Str, facts: [Fact], successor: Str) -> Bool {
+  any route in plan.mapping {
+    route.old_code == old_code and match route.target {
+      :single(only) => only == successor
+      :split(branches) => splits.settles(facts, branches, successor)
+    }
+  }
+}
+
+spec fn is_split(plan: Plan, old_code: Str) -> Bool {
+  any route in plan.mapping { route.old_code == old_code and route.target is :split(_) }
+}
+
+// Deadlines and the cut-off.
+
+pub spec fn keeps_the_later_deadline(entry: Refiled) -> Bool {
+  entry.after.deadline == max(entry.before.deadline, entry.window_end)
+}
+
+// The entry gives the end of the whole window, or the cut-off if that comes first.
+pub spec fn gives_its_window_end(plan: Plan, entry: Refiled) -> Bool {
+  any end: Day {
+    whole_window_ends_on(plan, entry.after.code, entry.before, end)
+      and entry.window_end == if is_after_cut_off(plan, end) { plan.new_book.cut_off } else { end }
+  }
+}
+
+// Only the cut-off can shorten a window, and no deadline is before its case was opened.
+pub spec fn has_its_full_time(plan: Plan, case: Case) -> Bool {
+  window_under(plan, case.code, case) is some(window)
+    and (case.deadline >= start_of_stage(case) + window.days
+      or plan.new_book.cut_off == case.deadline)
+    and case.deadline >= case.opened_on
+}
+
+// Acting on that day is in time for both the deadline and the cut-off, and no day is given up.
+pub spec fn gives_its_last_day(plan: Plan, entry: Review) -> Bool {
+  day = entry.last_day_to_act
+
+  day <= entry.case.deadline
+    and not is_after_cut_off(plan, day)
+    and (day == entry.case.deadline or plan.new_book.cut_off == day)
+}
+
+pub spec fn stage_starts_in_time(plan: Plan, case: Case) -> Bool {
+  not starts_too_early(case) and not is_after_cut_off(plan, start_of_stage(case))
+}
 
 spec fn start_of_stage(case: Case) -> Int {
   if case.stage is :pre_arbitration(day) | :arbitration(day) { day } else { case.opened_on }
@@ -47,60 +112,7 @@ pub spec fn is_after_cut_off(plan: Plan, day: Int) -> Bool {
   plan.new_book.cut_off is some(cut_off) and day > cut_off
 }
 
-// Acting on that day is in time for both the deadline and the cut-off, and no day is given up.
-pub spec fn gives_its_last_day(plan: Plan, entry: Review) -> Bool {
-  day = entry.last_day_to_act
-
-  day <= entry.case.deadline
-    and not is_after_cut_off(plan, day)
-    and (day == entry.case.deadline or plan.new_book.cut_off == day)
-}
-
-pub spec fn is_refiled_rightly(plan: Plan, entry: Refiled) -> Bool {
-  before = entry.before
-  after = entry.after
-
-  before.book == plan.old_book.name
-    and after
-      == Case { ..before, book: plan.new_book.name, code: after.code, deadline: after.deadline }
-    and leads_to(plan, before.code, entry.facts, after.code)
-    and after.deadline == max(before.deadline, entry.window_end)
-    and not starts_too_early(before)
-    and not is_after_cut_off(plan, start_of_stage(before))
-    and any end: Day {
-      whole_window_ends_on(plan, after.code, before, end)
-        and entry.window_end
-          == if is_after_cut_off(plan, end) { plan.new_book.cut_off } else { end }
-    }
-}
-
-pub spec fn has_its_full_time(plan: Plan, case: Case) -> Bool {
-  window_under(plan, case.code, case) is some(window)
-    and (case.deadline >= start_of_stage(case) + window.days
-      or plan.new_book.cut_off == case.deadline)
-    and case.deadline >= case.opened_on
-}
-
-pub spec fn leads_to(plan: Plan, old_code: Str, facts: [Fact], successor: Str) -> Bool {
-  any route in plan.mapping {
-    route.old_code == old_code and match route.target {
-      :single(only) => only == successor
-      :split(branches) => splits.settles(facts, branches, successor)
-    }
-  }
-}
-
-spec fn is_split(plan: Plan, old_code: Str) -> Bool {
-  any route in plan.mapping { route.old_code == old_code and route.target is :split(_) }
-}
-
-pub spec fn reaches_a_split(plan: Plan, case: Case) -> Bool {
-  case.book == plan.old_book.name and is_split(plan, case.code) and not starts_too_early(case)
-}
-
-pub spec fn needs_facts(plan: Plan, cases: [Case], case: Case) -> Bool {
-  case.status == :open and not is_repeated(cases, case.id) and reaches_a_split(plan, case)
-}
+// Reasons for review.
 
 pub spec fn has_true_reason(plan: Plan, entry: Review) -> Bool {
   case = entry.case
@@ -135,8 +147,8 @@ pub spec fn has_true_reason(plan: Plan, entry: Review) -> Bool {
   }
 }
 
-// No reason applies that comes before this one in NOTES.md's list. A duplicate id comes first of
-// all, which migrate claims separately.
+// No reason applies that comes before this one in README.md's table. A duplicate id comes first
+// of all, which migrate claims separately.
 pub spec fn has_no_earlier_reason(plan: Plan, entry: Review) -> Bool {
   case = entry.case
   is_in_book = case.book == plan.old_book.name
@@ -170,12 +182,14 @@ pub spec fn has_a_window_end(plan: Plan, case: Case, facts: [Fact]) -> Bool {
   }
 }
 
-spec fn was_found(transaction: Str, facts: [Fact]) -> Bool {
-  any decisions.ask(asked, _) returned :found(found) { asked == transaction and found == facts }
+// The lookup.
+
+pub spec fn needs_facts(plan: Plan, cases: [Case], case: Case) -> Bool {
+  case.status == :open and not is_repeated(cases, case.id) and reaches_a_split(plan, case)
 }
 
-spec fn was_unavailable(transaction: Str, why: Str) -> Bool {
-  any decisions.ask(asked, _) returned :unavailable(said) { asked == transaction and said == why }
+pub spec fn reaches_a_split(plan: Plan, case: Case) -> Bool {
+  case.book == plan.old_book.name and is_split(plan, case.code) and not starts_too_early(case)
 }
 
 pub spec fn has_looked_up_facts(plan: Plan, case: Case, facts: [Fact]) -> Bool {
@@ -192,4 +206,12 @@ pub spec fn reports_the_lookup(plan: Plan, entry: Review) -> Bool {
     :duplicate_id | :wrong_book | :unknown_code | :unmapped_code | :stage_before_opening =>
       entry.facts.size == 0
   }
+}
+
+spec fn was_found(transaction: Str, facts: [Fact]) -> Bool {
+  any decisions.ask(asked, _) returned :found(found) { asked == transaction and found == facts }
+}
+
+spec fn was_unavailable(transaction: Str, why: Str) -> Bool {
+  any decisions.ask(asked, _) returned :unavailable(said) { asked == transaction and said == why }
 }
