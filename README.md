@@ -381,7 +381,7 @@ These hold for every plan and list of cases, whatever the lookup answers.
 
 ## Speed
 
-Speed isn't proved. test/forty_facts.stet has time limits, and test/large.stet runs a million cases, which take about a second.
+Speed isn't proved. test/split_speed.stet has time limits, and test/large.stet runs a million cases, which take about a second.
 
 `Plan.new` lists the new book's business days once, at 8 bytes each, so a long window costs no more than a short one. test/business_days.stet runs a million cases on a calendar of 10,000 years, which take under two seconds.
 

@@ -48,7 +48,7 @@ fn facts_asked(branches: [Branch], facts: [Fact]) -> List<Fact> {
 }
 
 // Supposes one fact at a time, both ways, until a row fits or none is left. No method is quick
-// on every table, and test/forty_facts.stet has a shape that needs each of the shortcuts here.
+// on every table, and test/split_shapes.stet has a shape that needs each of the shortcuts here.
 fn has_no_gap(take whole: Table) -> Bool {
   claim result == is_covered(old whole)
 
