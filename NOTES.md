@@ -11,25 +11,9 @@
 8. **The last day to act.** A review entry's last day to act is never after its case's deadline or the new book's cut-off, and is always one of the two.
 
 ## Other rules
-- A window runs from the day that the case's stage started, which for first response is the day that it was opened. Migration changes neither the stage nor that day, so a case that's overdue under both codes stays overdue.
-- A window of N calendar days ends N days after its start. A rolled one then moves on to a business day, even if N is 0. A business one ends on the Nth business day after its start.
-- A business window needs the calendar to cover every day from the day after its start to its end, and a rolled one every day from the Nth to its end. Otherwise the case goes to review, whatever its old deadline.
-- A split is resolved without looking at windows, so a case goes to review if its successor has none for its stage, even if another successor has one.
-- A case whose stage started before it was opened goes to review, and no facts are looked up for it. The same day is fine.
-- Only the new book's cut-off counts, even for a case that was carried over before. If an earlier cut-off still binds some cases, the caller runs those by themselves, with that day as the new book's.
-- The cut-off applies to every code and stage, and may be any day, whether or not it's a business day or the calendar covers it. It never affects which successor is chosen, or which facts are looked up.
-- A case whose stage started after the cut-off goes to review, with any facts that were looked up. Starting on the cut-off is fine, and so is an old deadline on it.
-- A case whose old deadline is after the cut-off goes to review, even if its window ends earlier. We never shorten a deadline.
-- A cut-off doesn't rescue a case from review. Its whole window still has to be covered by the calendar and end by the year 9999, even if the cut-off comes first.
-- A plan is refused if either book has a rolled or business window but no calendar, a business window of zero days, or a calendar that ends before it begins or has a seven-day weekend. That includes the old book, and codes that no route names.
-- A weekend day that's listed twice counts once.
-- A fact that's returned both ways always sends a split case to review, even if the split doesn't ask about it or is settled without it.
-- A split case goes to review if its lookup fails, even if no fact could change its successor. A code with one successor needs no facts, so none are looked up for it.
-- "Missing facts" names every fact that wasn't returned and that a branch which isn't ruled out asks for, even if only some of them could change the successor.
-- A table, list or flowchart that asks about forty facts mustn't hold up a batch. A table of 4,096 rows, or a flowchart of 500 branches, may take a few milliseconds for each case, which isn't holding it up. A puzzle may take any time, since a search always runs to its end, and a flowchart with overlapping branches added counts as one.
-- A plan may have two branches with the same conditions and different successors. A case that fits them goes to review as a conflict.
-- Nothing is remembered between runs, so an id is a duplicate only if it's listed twice in the same run.
-- The report has no JSON form.
 - Ids, codes, book names and fact names are compared exactly, so case and spaces matter.
-- A case's old deadline is taken as it's given, and isn't checked against the old book's response window.
-- If several reasons for review apply, the first of these is given: a duplicate id, the wrong book, an unknown code, an unmapped code, a stage that started before the case was opened, a failed lookup, contradictory facts, conflicting successors, missing facts, no successor that fits, no window for the stage, a window that the calendar doesn't cover, a deadline out of range, a stage that started after the cut-off, an old deadline after the cut-off.
+- A case's old deadline is taken as it's given, and isn't checked against the old book's response window. One that's overdue under both codes stays overdue.
+- A split case goes to review if its lookup fails, even if no fact could change its successor. So does one with a fact that's returned both ways, even if the split doesn't ask about that fact.
+- A split is resolved without looking at windows or the cut-off. So a case goes to review if its successor has no window for its stage, even if another successor has one.
+- A weekend day that's listed twice counts once.
+- A table, list or flowchart that asks about forty facts mustn't hold up a batch. The few milliseconds a case that README.md allows a large one don't count as holding it up.
