@@ -3,6 +3,9 @@
 
 part proofs/decisions
 
+// refile.stet's line covers this module too, but without this one `stet add` warns of its `panic`.
+must not panic
+
 import ./calendars { Day }
 import ./chargebacks { Answer, Case }
 import ./coverage { Searches }
