@@ -29,12 +29,14 @@ proof fn nth_is_listed(days: [Day], calendar: Calendar, from: Int, at: Int, n: I
   claim is_nth_from(calendar, from, n, day) == (at + n - 1 < days.size and days[at + n - 1] == day)
 
   first = calendar.first_day
+
+  // The days before this position are all counted by the time that `from` is reached.
   if at > 0 { count_grows(calendar, days[at - 1], from) }
 
   // The position is the number of business days before `from`, so the rest is subtraction.
   prove if covers(calendar, from) { count_between(calendar, first, from) == at } by {
-    if at < days.size { count_grows(calendar, from, days[at]) }
-    count_grows(calendar, from, calendar.last_day + 1)
+    if at < days.size { count_grows(calendar, from, days[at]) }  // The day at this position isn't.
+    count_grows(calendar, from, calendar.last_day + 1)  // Nor can the count pass the list's size.
   }
 
   count_grows(calendar, day, from)
